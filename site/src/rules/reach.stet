@@ -1,0 +1,176 @@
+// Finds the stations that traffic will leave for good. Those are called transient.
+import ./links { Link, Links, StationId, most_stations }
+
+// Whether there's a route of exactly this many hops.
+spec fn leads_in(drawn: Links, from: StationId, to: StationId, hops: Int) -> Bool {
+  if hops <= 0 { return from == to }
+  any last in 0..most_stations {
+    drawn.joins(last, to) and leads_in(drawn, from, last, hops - 1)
+  }
+}
+
+// A route may be of any length, and an Int inside a spec's record has no limit.
+spec data Route { hops: Int }
+
+spec fn leads(drawn: Links, from: StationId, to: StationId) -> Bool {
+  any route: Route { route.hops >= 0 and leads_in(drawn, from, to, route.hops) }
+}
+
+// A station is transient if some route from it has no way back. Sooner or later, every token that
+// visits it takes such a route.
+pub fn is_transient(drawn: Links, station: StationId) -> Bool {
+  claim result == (any end in 0..most_stations {
+    leads(drawn, station, end) and not leads(drawn, end, station)
+  })
+
+  onward = reachable(drawn, station)
+  for end in 0..most_stations {
+    if onward[end] and not reachable(drawn, end)[station] { return true }
+  }
+
+  false
+}
+
+type StationSet = [Bool; most_stations]
+
+spec fn size_of(set: StationSet) -> Int { set.count(is_inside => is_inside) }
+
+fn reachable(drawn: Links, start: StationId) -> StationSet {
+  claim every end in 0..most_stations { result[end] == leads(drawn, start, end) }
+
+  var reached = [false; most_stations]
+  reached[start] = true
+  proof leads_by(drawn, start, start, Route { hops: 0 })
+  while link_out_of(drawn, reached) is some(link) {
+    invariant reached[start]
+    invariant every end in 0..most_stations { not reached[end] or leads(drawn, start, end) }
+    decreases most_stations - size_of(reached)
+
+    proof routes_extend(drawn, start, link.from, link.to)
+    reached[link.to] = true
+  }
+
+  prove every route: Route {
+    every end in 0..most_stations { reached[end] or not leads_in(drawn, start, end, route.hops) }
+  } by {
+    routes_stay_inside(drawn, reached, start, route.hops)
+  }
+
+  reached
+}
+
+fn link_out_of(drawn: Links, inside: StationSet) -> Link? {
+  claim (result is none) == is_closed(drawn, inside)
+  claim if result is some(link) {
+    inside[link.from] and not inside[link.to] and drawn.joins(link.from, link.to)
+  }
+
+  for from in 0..most_stations {
+    for to in 0..most_stations {
+      if inside[from] and not inside[to] and drawn.joins(from, to) { return Link { from, to } }
+    }
+  }
+
+  none
+}
+
+spec fn is_closed(drawn: Links, inside: StationSet) -> Bool {
+  every from in 0..most_stations {
+    every to in 0..most_stations {
+      if inside[from] and drawn.joins(from, to) { inside[to] }
+    }
+  }
+}
+
+proof fn leads_by(drawn: Links, start: StationId, end: StationId, route: Route) {
+  require route.hops >= 0 and leads_in(drawn, start, end, route.hops)
+  claim leads(drawn, start, end)
+}
+
+proof fn routes_extend(drawn: Links, start: StationId, last: StationId, end: StationId) {
+  require leads(drawn, start, last) and drawn.joins(last, end)
+  claim leads(drawn, start, end)
+
+  prove every route: Route {
+    if route.hops >= 0 and leads_in(drawn, start, last, route.hops) { leads(drawn, start, end) }
+  } by {
+    leads_by(drawn, start, end, Route { hops: route.hops + 1 })
+  }
+}
+
+proof fn routes_stay_inside(drawn: Links, inside: StationSet, start: StationId, hops: Int) {
+  require inside[start] and is_closed(drawn, inside)
+  claim every end in 0..most_stations { inside[end] or not leads_in(drawn, start, end, hops) }
+
+  if hops > 0 { routes_stay_inside(drawn, inside, start, hops - 1) }
+}
+
+proof fn routes_join(drawn: Links, start: StationId, middle: StationId, hops: Int) {
+  require leads(drawn, start, middle)
+  claim every end in 0..most_stations {
+    if leads_in(drawn, middle, end, hops) { leads(drawn, start, end) }
+  }
+
+  if hops <= 0 { return }
+  routes_join(drawn, start, middle, hops - 1)
+  prove every last in 0..most_stations {
+    every end in 0..most_stations {
+      if leads(drawn, start, last) and drawn.joins(last, end) { leads(drawn, start, end) }
+    }
+  } by {
+    if leads(drawn, start, last) and drawn.joins(last, end) {
+      routes_extend(drawn, start, last, end)
+    }
+  }
+}
+
+proof fn leads_on(drawn: Links, start: StationId, middle: StationId) {
+  claim every end in 0..most_stations {
+    if leads(drawn, start, middle) and leads(drawn, middle, end) { leads(drawn, start, end) }
+  }
+
+  if not leads(drawn, start, middle) { return }
+  prove every route: Route {
+    every end in 0..most_stations {
+      if leads_in(drawn, middle, end, route.hops) { leads(drawn, start, end) }
+    }
+  } by {
+    routes_join(drawn, start, middle, route.hops)
+  }
+}
+
+// Once a token has reached a station that isn't dimmed, it never enters one that is.
+pub proof fn traffic_never_returns(drawn: Links, from: StationId, to: StationId) {
+  require drawn.joins(from, to) and not is_transient(drawn, from)
+  claim not is_transient(drawn, to)
+
+  leads_by(drawn, from, from, Route { hops: 0 })
+
+  routes_extend(drawn, from, from, to)
+  leads_on(drawn, from, to)
+  prove every end in 0..most_stations {
+    if leads(drawn, end, from) { leads(drawn, end, to) }
+  } by {
+    leads_on(drawn, end, from)
+  }
+}
+
+// From any station, traffic can get to one that isn't dimmed. So they're never all dimmed.
+pub proof fn traffic_has_somewhere_to_stay(drawn: Links, start: StationId) {
+  claim any end in 0..most_stations { leads(drawn, start, end) and not is_transient(drawn, end) }
+  decreases size_of(reachable(drawn, start))
+
+  leads_by(drawn, start, start, Route { hops: 0 })
+  all: [StationId; most_stations] = [0, 1, 2, 3, 4, 5, 6, 7]
+  next =
+    all.first_where(end => leads(drawn, start, end) and not leads(drawn, end, start)) else return
+  leads_on(drawn, start, next)
+  part_is_smaller(reachable(drawn, next), reachable(drawn, start), start)
+  traffic_has_somewhere_to_stay(drawn, next)
+}
+
+proof fn part_is_smaller(part: StationSet, whole: StationSet, missing: StationId) {
+  require every station in 0..most_stations { whole[station] or not part[station] }
+  require whole[missing] and not part[missing]
+  claim size_of(part) < size_of(whole)
+}
