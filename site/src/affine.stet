@@ -1,0 +1,44 @@
+// The geometry of frames, in floats. An Affine may be any parallelogram, so it has to pass
+// `to_frame` before a station can have it.
+import shading { Vec2, direction, vec2 }
+import ./rules/frame { Coordinate, Frame, Point, unit }
+
+pub data Affine { center: Vec2, across: Vec2, down: Vec2 }
+pub Affine is vector
+
+pub fn Affine.from_frame(source: Frame) -> Affine {
+  Affine {
+    center: from_point(source.center),
+    across: from_point(source.across),
+    down: from_point(source.down),
+  }
+}
+
+// A square that's turned clockwise by an angle in radians.
+pub fn Affine.square(center: Vec2, scale: F32, angle: F32 = 0) -> Affine {
+  across = direction(angle) * scale
+  Affine { center, across, down: across.perpendicular() }
+}
+
+// Returns none if it doesn't shrink, or is too far from the canvas.
+pub fn Affine.to_frame(self) -> Frame? {
+  Frame.checked(try to_point(@center), try to_point(@across), try to_point(@down))
+}
+
+pub fn Affine.apply(self, at: Vec2) -> Vec2 { @center + @across * at.x + @down * at.y }
+
+// The share of the canvas that it covers.
+pub fn Affine.area(self) -> F32 { @across.cross(@down).abs() }
+
+// The same shape, moved so that it takes `from` to `to`.
+pub fn Affine.pinned(self, from: Vec2, to: Vec2) -> Affine {
+  Affine { ..self, center: @center + to - @apply(from) }
+}
+
+fn from_point(point: Point) -> Vec2 { vec2(F32(point.x), F32(point.y)) / unit }
+
+fn to_point(at: Vec2) -> Point? {
+  Point { x: try to_coordinate(at.x), y: try to_coordinate(at.y) }
+}
+
+fn to_coordinate(length: F32) -> Coordinate? { Coordinate.of(try (length * unit).round().to_int()) }

@@ -1,0 +1,86 @@
+// The hundred thousand tokens, which live on the GPU.
+import gpu
+import shading { Vec2, random, vec2 }
+import ./affine { Affine }
+import ./ink
+import ./rules/links { Links, StationId, most_stations }
+import ./rules/network { Network, Station }
+import ./rules/trip { Trip }
+
+pub const token_count = 100_000
+
+// What a token carries: a position on the canvas, and a color.
+pub data Mark { at: Vec2, tint: Vec2 }
+pub Mark is vector
+
+// `dice` is the state of the token's own random numbers.
+pub data Token { trip: Trip, mark: Mark, dice: u32 }
+
+pub type Swarm { pub readonly tokens: gpu.Buffer<Token> }
+  claim @tokens.size == 100_000
+
+// The tokens start out all over the canvas, and are dealt evenly among the stations.
+pub fn Swarm.new(network: Network) -> Swarm {
+  ids = gpu.Buffer.of(network.ids())
+  tokens = gpu.Buffer.filled_by(token_count, k => {
+    mark = Mark { at: vec2(random(2 * k), random(2 * k + 1)) * 2 - 1, tint: Vec2.zero() }
+    Token { trip: Trip(ids.items()[k % ids.size]), mark, dice: scramble(u32.wrap(k)) }
+  })
+
+  Swarm { tokens }
+}
+
+// Sends each token along one link, and through the station at its end.
+pub fn Swarm.hop(edit self, network: Network) {
+  (drawn, effects) = (network.links, effects_of(network))
+  @tokens.each((_, edit token) => token.hop(drawn, effects))
+}
+
+// Sends on the tokens of a station that has just been removed.
+pub fn Swarm.evacuate(edit self, station: StationId, ways_out: Links, network: Network) {
+  effects = effects_of(network)
+  @tokens.each((_, edit token) => {
+    if token.trip.to == station { token.hop(ways_out, effects) }
+  })
+}
+
+fn Token.hop(edit self, drawn: Links, effects: [Effect; most_stations]) {
+  @trip.hop(drawn, @roll())
+  if not @trip.is_waiting { @mark = effects[@trip.to].apply(@mark) }
+}
+
+fn Token.roll(edit self) -> u32 {
+  @dice = @dice +% 0x9e3779b9
+  scramble(@dice)
+}
+
+// This is Chris Wellons's hash, lowbias32.
+fn scramble(take bits: u32) -> u32 {
+  bits = (bits ^ (bits >> 16)) *% 0x7feb352d
+  bits = (bits ^ (bits >> 15)) *% 0x846ca68b
+  bits ^ (bits >> 16)
+}
+
+// What a station does to a mark. `dye` is how much of the mark's tint it replaces with its own.
+data Effect { shape: Affine, tint: Vec2, dye: F32 }
+
+// A station that barely shrinks also barely dyes. So a part's color tells of the last few hops
+// that placed it, and a long spiral changes color slowly.
+fn Effect.new(station: Station) -> Effect {
+  shape = Affine.from_frame(station.frame)
+  Effect { shape, tint: ink.tint_of(station.hue), dye: 1 - shape.area().pow(0.55) }
+}
+
+fn Effect.apply(self, mark: Mark) -> Mark {
+  Mark { at: @shape.apply(mark.at), tint: mark.tint.mix(@tint, @dye) }
+}
+
+fn effects_of(network: Network) -> [Effect; most_stations] {
+  unused = Effect { shape: Affine.square(Vec2.zero(), 0), tint: Vec2.zero(), dye: 0 }
+  var effects = [unused; most_stations]
+  for id, slot in network.slots {
+    if slot is some(station) { effects[id] = Effect(station) }
+  }
+
+  effects
+}

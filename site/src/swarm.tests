@@ -1,0 +1,70 @@
+import ./patterns
+import ./rules/links { Link }
+
+fn after_hops(network: Network, hops: Int) -> Swarm {
+  var swarm = Swarm(network)
+  for _ in 0..hops { swarm.hop(network) }
+  swarm
+}
+
+fn count_on(swarm: Swarm, from: StationId, to: StationId) -> Int {
+  swarm.tokens.items().count(token => token.trip.from == from and token.trip.to == to)
+}
+
+fn count_near(swarm: Swarm, at: Vec2, radius: F32) -> Int {
+  swarm.tokens.items().count(token => (token.mark.at - at).length() < radius)
+}
+
+test "tokens are shared out in proportion to the weights" {
+  var network = patterns.triangle()
+  network.set_weight(Link { from: 0, to: 1 }, 3)
+  network.set_weight(Link { from: 0, to: 2 }, 0)
+  swarm = after_hops(network, 1)
+  expect count_on(swarm, 0, 0) + count_on(swarm, 0, 1) == 33_334
+  expect 24_700 < count_on(swarm, 0, 1) < 25_300
+}
+
+test "cutting a link removes a part at every scale" {
+  var network = patterns.triangle()
+  whole = after_hops(network, 12)
+  network.set_weight(Link { from: 0, to: 1 }, 0)
+  cut = after_hops(network, 12)
+
+  // This is on the left edge of the triangle that the link painted. Each pass finds a smaller copy.
+  var spot = vec2(0.327, 0.3), radius: F32 = 0.05
+  for _ in 0..4 {
+    expect count_near(whole, spot, radius) > 5
+    expect count_near(cut, spot, radius) == 0
+    (spot, radius) = (spot.mix(vec2(-1, 0.866), 0.5), radius / 2)
+  }
+}
+
+test "a token's color comes mostly from its last station, and partly from the one before" {
+  network = patterns.triangle()
+  effects = effects_of(network)
+  swarm = after_hops(network, 2)
+  expect swarm.tokens.items().all(token => {
+    expected = effects[token.trip.to].tint * 0.533 + effects[token.trip.from].tint * 0.249
+    (token.mark.tint - expected).length() < 0.01
+  })
+}
+
+test "a dead end collects every token, and doesn't move their marks again" {
+  var network = patterns.triangle()
+  for to in 0..3 { network.set_weight(Link { from: 2, to }, 0) }
+  var swarm = after_hops(network, 40)
+  marks = swarm.tokens.items().map(token => token.mark)
+  swarm.hop(network)
+  expect count_on(swarm, 2, 2) == 100_000
+  expect swarm.tokens.items().map(token => token.mark) == marks
+}
+
+test "a removed station's tokens leave by its links, and no others move" {
+  var network = patterns.triangle()
+  var swarm = Swarm(network)
+  network.set_weight(Link { from: 1, to: 0 }, 0)
+  ways_out = network.remove(1) else panic("it has a way out")
+  swarm.evacuate(1, ways_out, network)
+  counts = [count_on(swarm, 0, 0), count_on(swarm, 1, 2), count_on(swarm, 2, 2)]
+  expect counts == [33_334, 33_333, 33_333]
+}
