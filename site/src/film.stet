@@ -1,0 +1,51 @@
+// The painting builds up like a photograph. Each frame's stamps are blended into an average, so
+// the picture gets finer for as long as nothing changes.
+import graphics { Extent, Format, Sampler, Texture }
+import shading { Camera2d, transparent }
+import ./ink
+import ./swarm { Swarm }
+
+// In each texture, a pixel has the sum of its stamps' colors, and their number as its alpha.
+pub type Film { pub readonly average: Texture, spare: Texture, fresh: Texture, rounds: Int = 0 }
+
+pub fn Film.new(width: Extent, height: Extent) -> Film {
+  Film {
+    average: blank(width, height, :rgba32_float),
+    spare: blank(width, height, :rgba32_float),
+    fresh: blank(width, height, :rgba16_float),
+  }
+}
+
+fn blank(width: Extent, height: Extent, format: Format) -> Texture {
+  sampler = Sampler { smooth: false, repeats: false, mipmaps: false }
+  graphics.create_texture_by_drawing(width, height, transparent, (edit _) => {}, format, sampler)
+}
+
+pub fn Film.fit(edit self, width: Extent, height: Extent) {
+  if (@fresh.width, @fresh.height) != (width, height) { self = Film(width, height) }
+}
+
+pub fn Film.stamp(edit self, swarm: Swarm, camera: Camera2d) {
+  @fresh.redraw(if @rounds == 0 { transparent } else { none }, (edit pass) => {
+    pass.camera = camera
+    pass.draw_points(swarm.tokens, :sum, token => {
+      (token.mark.at, ink.color_of(token.mark.tint).opaque())
+    })
+  })
+
+  @rounds += 1
+}
+
+// Blends in the fresh stamps. They count for less, the more frames the picture has been still for.
+// They still get over an equal share, so that marks made on the way to a new shape soon fade.
+pub fn Film.develop(edit self, still_frames: Int) {
+  share = max(3 / F32(still_frames + 4), 0.002)
+  (average, fresh, rounds) = (@average, @fresh, F32(max(@rounds, 1)))
+  @spare.redraw(transparent, (edit pass) => pass.fill_with_alpha(:replace, pixel => {
+    (x, y) = (pixel.column(), pixel.row())
+    average.load(x, y).mix(fresh.load(x, y) / rounds, share)
+  }))
+
+  swap(edit @average, edit @spare)
+  @rounds = 0
+}
