@@ -30,6 +30,9 @@ pub fn Affine.apply(self, at: Vec2) -> Vec2 { @center + @across * at.x + @down *
 // The share of the canvas that it covers.
 pub fn Affine.area(self) -> F32 { @across.cross(@down).abs() }
 
+// Its longer side, as a share of the canvas's.
+pub fn Affine.scale(self) -> F32 { max(@across.length(), @down.length()) }
+
 // The same shape, moved so that it takes `from` to `to`.
 pub fn Affine.pinned(self, from: Vec2, to: Vec2) -> Affine {
   Affine { ..self, center: @center + to - @apply(from) }

@@ -1,46 +1,48 @@
-// The page, and the loop that draws each frame.
+// The page: the traffic and the painting, side by side.
 import browser
-import gpu
-import shading { Camera2d, vec2 }
-import ./patterns
-import ./world { World }
+import extra/panes { Pane, Panes }
+import ./stage
 
-var screen: HTMLCanvasElement? = none
-var has_gpu: Bool? = none
+const halves = [Pane { label: "Traffic", least: 160 }, Pane { label: "Painting", least: 160 }]
 
-// A browser may take its GPU away, as after a long sleep, and then have none for a while.
-task find_gpu {
+var is_upright = false
+
+task follow_window {
   loop {
-    @has_gpu = await gpu.start()
-    if @has_gpu == true {
-      await gpu.lost()
-      @has_gpu = none
-    }
-
-    await sleep(2s)
-  }
-}
-
-task play {
-  run while @has_gpu == true and @screen is some(canvas)
-
-  network = patterns.fern()
-  var world = World(network)
-  loop {
-    _ = await Window.next_frame()
-    size = vec2(F32(canvas.client_width) / F32(max(canvas.client_height, 1)), 1) * 2.2
-    world.paint(canvas, network, Camera2d { top_left: size / -2, size })
+    (width, height) = Window.size()
+    @is_upright = height > width
+    await Window.wait_for(["resize"])
   }
 }
 
 view Page() {
-  <main>
-    <canvas
-      id="painting"
-      role="img"
-      aria-label="The painting"
-      on.mount={@screen = element}
-    ></canvas>
-    if @has_gpu == false { <p>"This page needs WebGPU."</p> }
-  </main>
+  <div class="app dark">
+    <header><h1>"Hops That Draw Ferns"</h1></header>
+    if stage.has_gpu == false { <p class="alert danger">"This page needs WebGPU."</p> }
+    <main>
+      <Panes panes={halves} is_stacked={@is_upright}>
+        view pane(index) {
+          if index == 0 {
+            <div class="picture">
+              <canvas
+                id="traffic"
+                role="img"
+                aria-label="Tokens on their way between stations"
+                on.mount={stage.show_traffic_on(element)}
+              ></canvas>
+            </div>
+          } else {
+            <div class="picture">
+              <canvas
+                id="painting"
+                role="img"
+                aria-label="The fractal that the tokens paint"
+                on.mount={stage.paint_on(element)}
+              ></canvas>
+            </div>
+          }
+        }
+      </Panes>
+    </main>
+  </div>
 }

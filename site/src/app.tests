@@ -1,17 +1,32 @@
-import test_tabs { css, open_blank_tab, open_tab, wait }
+import shading { vec2 }
+import test_tabs { open_tab }
+import ./browsing { brightness, look_after, open_with_gpu, paint_at, traffic_at }
+import ./patterns
+import ./rules/links { Link }
+import ./traffic/chart { Chart }
 
 with test_tabs
 
-test "the first screen paints a green fern on dark paper" {
-  set_time_limit(2m)
-  tab = open_blank_tab()
-  tab.add_gpu()
-  tab.resize(220, 220)
-  tab.visit("/")
-  wait(300ms)
-  leaf = tab.color_at(css("#painting"), 132.0, 50.0)
-  expect leaf.g > 120 and leaf.g > leaf.b
-  expect tab.color_at(css("#painting"), 20.0, 20.0).g < 25
+test "the first screen has a fern, beside the traffic that paints it" {
+  set_time_limit(3m)
+  tab = open_with_gpu()
+  look_after(tab, 4s)
+
+  // The leaflets are teal on the left and gold on the right, on dark paper.
+  (left, right) = (paint_at(tab, -0.3, 0.42), paint_at(tab, 0.36, 0.55))
+  expect left.b > 100 and left.b > left.r + 40
+  expect right.r > 100 and right.r > right.b + 40
+  expect brightness(paint_at(tab, -0.6, -0.6)) < 30
+
+  // A has a green rim, and a small frond inside it. Its loop is wide and busy.
+  chart = Chart(patterns.fern())
+  rim = traffic_at(tab, chart.centers[0] + vec2(0.8, -0.6) * chart.radius)
+  expect rim.g > 150 and rim.g > rim.b + 50
+  expect traffic_at(tab, chart.centers[0] + vec2(1.5, -5)).g > 100
+  expect brightness(traffic_at(tab, chart.centers[0] + vec2(-9, -5))) < 30
+  own_loop = chart.arc(Link { from: 0, to: 0 })
+  expect traffic_at(tab, own_loop.point(0.5, aside: 1.5)).g > 100
+  expect brightness(traffic_at(tab, own_loop.point(0.5, aside: 5))) < 50
 }
 
 test "a browser without WebGPU is told so" {

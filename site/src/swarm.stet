@@ -13,8 +13,17 @@ pub const token_count = 100_000
 pub data Mark { at: Vec2, tint: Vec2 }
 pub Mark is vector
 
-// `dice` is the state of the token's own random numbers.
-pub data Token { trip: Trip, mark: Mark, dice: u32 }
+// A token carries `last_mark` along its link, and the station at the end turns that into `mark`.
+// `came_by` is the station that it passed before this link's first. `progress` says where on the
+// link it's shown, and `dice` is the state of its random numbers.
+pub data Token {
+  trip: Trip,
+  came_by: StationId = 0,
+  last_mark: Mark,
+  mark: Mark,
+  progress: F32,
+  dice: u32,
+}
 
 pub type Swarm { pub readonly tokens: gpu.Buffer<Token> }
   claim @tokens.size == 100_000
@@ -23,8 +32,14 @@ pub type Swarm { pub readonly tokens: gpu.Buffer<Token> }
 pub fn Swarm.new(network: Network) -> Swarm {
   ids = gpu.Buffer.of(network.ids())
   tokens = gpu.Buffer.filled_by(token_count, k => {
-    mark = Mark { at: vec2(random(2 * k), random(2 * k + 1)) * 2 - 1, tint: Vec2.zero() }
-    Token { trip: Trip(ids.items()[k % ids.size]), mark, dice: scramble(u32.wrap(k)) }
+    mark = Mark { at: vec2(random(3 * k), random(3 * k + 1)) * 2 - 1, tint: Vec2.zero() }
+    Token {
+      trip: Trip(ids.items()[k % ids.size]),
+      last_mark: mark,
+      mark,
+      progress: random(3 * k + 2),
+      dice: scramble(u32.wrap(k)),
+    }
   })
 
   Swarm { tokens }
@@ -45,6 +60,7 @@ pub fn Swarm.evacuate(edit self, station: StationId, ways_out: Links, network: N
 }
 
 fn Token.hop(edit self, drawn: Links, effects: [Effect; most_stations]) {
+  (@came_by, @last_mark) = (@trip.from, @mark)
   @trip.hop(drawn, @roll())
   if not @trip.is_waiting { @mark = effects[@trip.to].apply(@mark) }
 }

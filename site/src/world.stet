@@ -1,11 +1,12 @@
 // Everything that lives on the GPU, and what it does in each frame.
 import browser
 import graphics
-import shading { Camera2d }
-import ./film { Film }
-import ./print
+import ./painting/film { Film }
+import ./painting/print
 import ./rules/network { Network }
 import ./swarm { Swarm }
+import ./traffic/scene
+import ./viewport { Viewport }
 
 const hops_per_frame = 3
 
@@ -13,9 +14,10 @@ pub type World { swarm: Swarm, film: Film, still_frames: Int = 0 }
 
 pub fn World.new(network: Network) -> World { World { swarm: Swarm(network), film: Film(1, 1) } }
 
-pub fn World.paint(edit self, canvas: HTMLCanvasElement, network: Network, camera: Camera2d) {
+pub fn World.paint(edit self, canvas: HTMLCanvasElement, network: Network, lens: Viewport) {
   graphics.resize_to_display(canvas, most_pixels: 2_000_000)
   @film.fit(canvas.width, canvas.height)
+  camera = lens.camera(F32(canvas.width), F32(canvas.height))
   for _ in 0..hops_per_frame {
     @swarm.hop(network)
     @film.stamp(@swarm, camera)
@@ -24,4 +26,9 @@ pub fn World.paint(edit self, canvas: HTMLCanvasElement, network: Network, camer
   @film.develop(@still_frames)
   @still_frames += 1
   print.show(graphics.Frame.new(canvas), @film.average)
+}
+
+pub fn World.show_traffic(self, canvas: HTMLCanvasElement, network: Network, time: F32) {
+  graphics.resize_to_display(canvas, most_pixels: 1_500_000)
+  scene.draw(graphics.Frame.new(canvas), network, @swarm, time)
 }

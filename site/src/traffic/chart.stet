@@ -18,11 +18,11 @@ pub data Chart { centers: [Vec2; most_stations], radius: F32 }
 pub fn Chart.new(network: Network) -> Chart {
   ids = network.ids()
   count = F32(ids.size)
-  radius = min(22 - count, 19)
+  radius = min(28 - 1.6 * count, 22)
 
   // An odd ring has a station at the top, and an even one has a flat top.
   first_angle = -pi / 2 - (if ids.size % 2 == 0 { pi / count } else { 0 })
-  ring_radius = (if ids.size == 4 { 114 } else { 100 }) - 2 * radius
+  ring_radius = (if ids.size == 4 { 120 } else { 100 }) - 2 * radius
   var centers = [Vec2.zero(); most_stations]
   for place, id in ids {
     centers[id] = direction(first_angle + tau * F32(place) / count) * ring_radius

@@ -2,8 +2,8 @@
 // the picture gets finer for as long as nothing changes.
 import graphics { Extent, Format, Sampler, Texture }
 import shading { Camera2d, transparent }
-import ./ink
-import ./swarm { Swarm }
+import ../ink
+import ../swarm { Swarm }
 
 // In each texture, a pixel has the sum of its stamps' colors, and their number as its alpha.
 pub type Film { pub readonly average: Texture, spare: Texture, fresh: Texture, rounds: Int = 0 }

@@ -1,0 +1,39 @@
+// Helpers for the tests that open the page. The tests' GPU is slow, so it only draws for a few
+// frames before each look.
+import shading { Vec2 }
+import test_tabs { BrowserTab, TestColor, css, open_blank_tab, wait }
+
+pub fn open_with_gpu(address: Str = "/") -> BrowserTab {
+  tab = open_blank_tab()
+  tab.add_gpu()
+  tab.resize(900, 600)
+  tab.set_frame_rate(10)
+  tab.set_gpu_drawing(false)
+  tab.visit(address)
+  tab
+}
+
+pub fn look_after(tab: BrowserTab, time: Duration) {
+  wait(time)
+  tab.set_gpu_drawing(true)
+  wait(300ms)
+}
+
+pub fn look_away(tab: BrowserTab) { tab.set_gpu_drawing(false) }
+
+// The color at a place on the canvas, where 1 is the edge of the square that stations shrink.
+pub fn paint_at(tab: BrowserTab, x: F64, y: F64) -> TestColor {
+  color_in(tab, "#painting", x / 1.15, y / 1.15)
+}
+
+pub fn traffic_at(tab: BrowserTab, at: Vec2) -> TestColor {
+  color_in(tab, "#traffic", F64(at.x) / 104, F64(at.y) / 104)
+}
+
+fn color_in(tab: BrowserTab, canvas: Str, x: F64, y: F64) -> TestColor {
+  box = tab.bounding_box(css(canvas))
+  half = min(box.width, box.height) / 2
+  tab.color_at(css(canvas), box.width / 2 + x * half, box.height / 2 + y * half)
+}
+
+pub fn brightness(color: TestColor) -> Int { max(color.r, max(color.g, color.b)) }

@@ -1,0 +1,89 @@
+// Draws the tokens themselves, so a link is as bright as it's busy.
+import gpu
+import graphics { RenderPass }
+import shading { Vec2, sin, smoothstep, sqrt, vec2 }
+import ../affine { Affine }
+import ../ink
+import ../rules/links { Links, most_stations }
+import ../rules/network { Network }
+import ../swarm { Swarm, Token }
+import ./chart { Arc, Chart }
+
+// Turning by this much each time spreads any number of threads evenly.
+const golden_angle = 2.4
+
+// `spread` is how far tokens stray from the arc. It's 0 for a link that isn't drawn.
+data Stream { arc: Arc, spread: F32 }
+
+// There's one for each pair of slots, in rows by where they start.
+fn streams_of(chart: Chart, drawn: Links) -> gpu.Buffer<Stream> {
+  unused = Stream { arc: Arc { center: Vec2.zero(), radius: 0, start: 0, sweep: 0 }, spread: 0 }
+  var streams = List.filled(most_stations * most_stations, unused)
+  for link in drawn.drawn() {
+    share = F32(drawn.weight(link)) / F32(links.ticket_count(drawn.exits[link.from]))
+    spread = sqrt(share) * chart.radius * (if link.from == link.to { 0.16 } else { 0.3 })
+    streams[link.from * most_stations + link.to] = Stream { arc: chart.arc(link), spread }
+  }
+
+  gpu.Buffer.of(streams)
+}
+
+fn stream_of(streams: gpu.Buffer<Stream>, token: Token) -> Stream {
+  streams.items()[token.trip.from * most_stations + token.trip.to]
+}
+
+// Tokens that came the same way share a thread. The threads twist around each other, and gather at
+// both ends.
+fn Stream.place(self, token: Token, progress: F32, time: F32) -> Vec2 {
+  (gone, to_go) = (progress * @arc.length(), (1 - progress) * @arc.length())
+  twist = F32(token.came_by) * golden_angle
+    + token.last_mark.tint.dot(vec2(2, 1.5))
+    + gone * 0.13
+    - time * 2
+  @arc.point(
+    progress,
+    aside: sin(twist) * @spread * smoothstep(-6, 10, gone) * smoothstep(0, 16, to_go),
+  )
+}
+
+pub fn draw_on_links(
+  edit pass: RenderPass,
+  chart: Chart,
+  drawn: Links,
+  swarm: Swarm,
+  time: F32,
+  pixel_size: F32,
+) {
+  streams = streams_of(chart, drawn)
+  brightness = 0.006 / (pixel_size * pixel_size)
+  pass.draw_points(swarm.tokens, :add, token => {
+    stream = stream_of(streams, token)
+    is_on_link = stream.spread > 0 and not token.trip.is_waiting
+    color = ink.color_of(token.last_mark.tint).with_alpha(if is_on_link { brightness } else { 0 })
+    (stream.place(token, token.progress, time), color)
+  })
+}
+
+// Each station is a small window on the marks that it has just made, enlarged to fill the disc.
+pub fn draw_in_stations(
+  edit pass: RenderPass,
+  chart: Chart,
+  network: Network,
+  swarm: Swarm,
+  pixel_size: F32,
+) {
+  shapes = gpu.Buffer.of(
+    network.slots.map(
+      slot => slot.map(station => Affine.from_frame(station.frame))
+        else Affine.square(Vec2.zero(), 0)
+    )
+  )
+  brightness = 0.006 / (pixel_size * pixel_size)
+  pass.draw_points(swarm.tokens, :add, token => {
+    shape = shapes.items()[token.trip.to]
+    offset = (token.mark.at - shape.center) * (0.74 / max(shape.scale(), 0.01))
+    color =
+      ink.color_of(token.mark.tint).with_alpha(brightness * smoothstep(1, 0.95, offset.length()))
+    (chart.centers[token.trip.to] + offset * chart.radius, color)
+  })
+}

@@ -1,0 +1,15 @@
+// Each pane shows a square in its middle, as large as will fit. An <svg> fits its viewBox in the
+// same way, so the handles and labels line up with what the GPU draws under them.
+import shading { Camera2d, Vec2, vec2 }
+
+// The square reaches `reach` each way from `center`.
+pub data Viewport { center: Vec2 = Vec2.zero(), reach: F32 }
+
+pub fn Viewport.camera(self, width: F32, height: F32) -> Camera2d {
+  size = vec2(width, height) * @pixel_size(width, height)
+  Camera2d { top_left: @center - size / 2, size }
+}
+
+pub fn Viewport.pixel_size(self, width: F32, height: F32) -> F32 {
+  2 * @reach / max(min(width, height), 1)
+}
