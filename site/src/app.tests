@@ -29,6 +29,25 @@ test "the first screen has a fern, beside the traffic that paints it" {
   expect brightness(traffic_at(tab, own_loop.point(0.5, aside: 5))) < 50
 }
 
+test "bright beads stroll along a link" {
+  set_time_limit(3m)
+  tab = open_with_gpu()
+  look_after(tab, 8s)
+
+  // This link's threads are orange, and only a bead is nearly white.
+  arc = Chart(patterns.fern()).arc(Link { from: 1, to: 0 })
+  var bead_pixels = 0
+  for step in 10..40 {
+    for aside in -2..=2 {
+      if traffic_at(tab, arc.point(F32(step) / 50, aside: F32(aside) * 2.5)).b > 150 {
+        bead_pixels += 1
+      }
+    }
+  }
+
+  expect 1 <= bead_pixels <= 15
+}
+
 test "a browser without WebGPU is told so" {
   expect open_tab("/").is_visible("This page needs WebGPU.")
 }

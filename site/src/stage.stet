@@ -33,8 +33,13 @@ task play {
     and @painting_canvas is some(painting)
 
   var world = World(studio.network)
+  var last_frame = await Window.next_frame()
   loop {
     now = await Window.next_frame()
+
+    // A hidden tab gets no frames, so the gap is limited.
+    world.step(studio.network, F32(min(now - last_frame, 100.0) / 1000))
+    last_frame = now
     world.paint(painting, studio.network, Viewport { reach: 1.15 })
     world.show_traffic(traffic, studio.network, F32(now / 1000 % tau))
   }

@@ -1,6 +1,6 @@
 // The hundred thousand tokens, which live on the GPU.
 import gpu
-import shading { Vec2, random, vec2 }
+import shading { Vec2, fract, random, vec2 }
 import ./affine { Affine }
 import ./ink
 import ./rules/links { Links, StationId, most_stations }
@@ -8,6 +8,11 @@ import ./rules/network { Network, Station }
 import ./rules/trip { Trip }
 
 pub const token_count = 100_000
+
+// Tokens hop much too quickly to follow, so a few at a time stroll along their link instead. Only
+// the first few hundred take turns at that, so that drawing the strollers is cheap.
+pub const possible_strollers = 720
+const stroll_seconds = 2.2
 
 // What a token carries: a position on the canvas, and a color.
 pub data Mark { at: Vec2, tint: Vec2 }
@@ -22,6 +27,7 @@ pub data Token {
   last_mark: Mark,
   mark: Mark,
   progress: F32,
+  is_strolling: Bool = false,
   dice: u32,
 }
 
@@ -45,10 +51,26 @@ pub fn Swarm.new(network: Network) -> Swarm {
   Swarm { tokens }
 }
 
-// Sends each token along one link, and through the station at its end.
+// Sends each token but the strollers along one link, and through the station at its end.
 pub fn Swarm.hop(edit self, network: Network) {
   (drawn, effects) = (network.links, effects_of(network))
-  @tokens.each((_, edit token) => token.hop(drawn, effects))
+  @tokens.each((_, edit token) => {
+    if not token.is_strolling { token.hop(drawn, effects) }
+  })
+}
+
+// A stroll lasts for one link, and ends early if that link is cut.
+pub fn Swarm.stroll(edit self, drawn: Links, seconds: F32) {
+  @tokens.each((k, edit token) => {
+    token.progress += seconds / stroll_seconds
+    if token.progress >= 1 {
+      token.progress = fract(token.progress)
+      is_chosen = token.roll() % 3 == 0
+      token.is_strolling = k < possible_strollers and is_chosen and not token.is_strolling
+    }
+
+    if not drawn.joins(token.trip.from, token.trip.to) { token.is_strolling = false }
+  })
 }
 
 // Sends on the tokens of a station that has just been removed.

@@ -68,3 +68,19 @@ test "a removed station's tokens leave by its links, and no others move" {
   counts = [count_on(swarm, 0, 0), count_on(swarm, 1, 2), count_on(swarm, 2, 2)]
   expect counts == [33_334, 33_333, 33_333]
 }
+
+test "strollers keep to their link while the others hop, unless it's cut" {
+  var network = patterns.triangle()
+  var swarm = after_hops(network, 1)
+  swarm.stroll(network.links, stroll_seconds)
+  strollers = swarm.tokens.items().filter(token => token.is_strolling)
+  expect 200 < strollers.size < 280
+
+  swarm.hop(network)
+  expect swarm.tokens.items().filter(token => token.is_strolling) == strollers
+
+  network.set_weight(Link { from: 0, to: 1 }, 0)
+  swarm.stroll(network.links, 0)
+  swarm.hop(network)
+  expect count_on(swarm, 0, 1) == 0
+}

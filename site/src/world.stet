@@ -14,6 +14,10 @@ pub type World { swarm: Swarm, film: Film, still_frames: Int = 0 }
 
 pub fn World.new(network: Network) -> World { World { swarm: Swarm(network), film: Film(1, 1) } }
 
+pub fn World.step(edit self, network: Network, seconds: F32) {
+  @swarm.stroll(network.links, seconds)
+}
+
 pub fn World.paint(edit self, canvas: HTMLCanvasElement, network: Network, lens: Viewport) {
   graphics.resize_to_display(canvas, most_pixels: 2_000_000)
   @film.fit(canvas.width, canvas.height)

@@ -25,11 +25,13 @@ pub fn Film.fit(edit self, width: Extent, height: Extent) {
   if (@fresh.width, @fresh.height) != (width, height) { self = Film(width, height) }
 }
 
+// A stroller was stamped when it set out, and would leave a blot if it were stamped every time.
 pub fn Film.stamp(edit self, swarm: Swarm, camera: Camera2d) {
   @fresh.redraw(if @rounds == 0 { transparent } else { none }, (edit pass) => {
     pass.camera = camera
     pass.draw_points(swarm.tokens, :sum, token => {
-      (token.mark.at, ink.color_of(token.mark.tint).opaque())
+      color = if token.is_strolling { transparent } else { ink.color_of(token.mark.tint).opaque() }
+      (token.mark.at, color)
     })
   })
 

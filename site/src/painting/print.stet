@@ -29,7 +29,7 @@ pub fn show(take frame: Frame, stamps: Texture) {
 // also turn toward white.
 fn light_of(stamps: Rgba, typical: F32) -> Rgb {
   color = stamps.rgb() / max(stamps.a, 1e-9)
-  brightness = ln(1 + 1.1 * stamps.a / typical)
+  brightness = ln(1 + 1.5 * stamps.a / typical)
   (color + white * (0.012 * brightness * brightness)) * brightness
 }
 

@@ -42,6 +42,7 @@ pub fn draw(take frame: Frame, network: Network, swarm: Swarm, time: F32) {
       (pixel, disc) => disc.color_at(pixel.position_2d(), pixel_size),
     )
     pass.fill_with_alpha(:add, pixel => soften(pixel.sample(tokens, pixel.uv).rgb()).opaque())
+    streams.draw_strollers(edit pass, chart, network.links, swarm, time)
   })
 }
 

@@ -1,12 +1,12 @@
 // Draws the tokens themselves, so a link is as bright as it's busy.
 import gpu
 import graphics { RenderPass }
-import shading { Vec2, sin, smoothstep, sqrt, vec2 }
+import shading { Rgb, Rgba, Vec2, sin, smoothstep, sqrt, vec2, white }
 import ../affine { Affine }
 import ../ink
 import ../rules/links { Links, most_stations }
 import ../rules/network { Network }
-import ../swarm { Swarm, Token }
+import ../swarm { Swarm, Token, possible_strollers }
 import ./chart { Arc, Chart }
 
 // Turning by this much each time spreads any number of threads evenly.
@@ -62,6 +62,38 @@ pub fn draw_on_links(
     color = ink.color_of(token.last_mark.tint).with_alpha(if is_on_link { brightness } else { 0 })
     (stream.place(token, token.progress, time), color)
   })
+}
+
+// Each stroller is a glowing bead, on a square of four corners.
+pub fn draw_strollers(edit pass: RenderPass, chart: Chart, drawn: Links, swarm: Swarm, time: F32) {
+  (streams, camera) = (streams_of(chart, drawn), pass.camera)
+  pass.draw(
+    :triangle_strip,
+    4,
+    possible_strollers,
+    :add,
+    (corner, k) => {
+      token = swarm.tokens.items()[k]
+      if not token.is_strolling { return none }
+      offset = vec2(F32(corner % 2), F32(corner / 2)) * 2 - 1
+      middle = stream_of(streams, token).place(token, token.progress, time)
+      fade = smoothstep(0, 0.05, min(token.progress, 1 - token.progress))
+      (
+        camera.project(middle + offset * 2.6),
+        Bead { offset, color: ink.color_of(token.last_mark.tint), fade },
+      )
+    },
+    (_, bead, _) => bead.light(),
+  )
+}
+
+// `offset` is a pixel's distance from the bead's middle, as a share of its square's reach.
+data Bead { offset: Vec2, color: Rgb, fade: F32 }
+
+fn Bead.light(self) -> Rgba {
+  distance = @offset.length()
+  core = (@color + white * 0.45) * smoothstep(0.3, 0.16, distance)
+  (core + @color * (0.3 * smoothstep(1, 0, distance).powi(3))).with_alpha(@fade)
 }
 
 // Each station is a small window on the marks that it has just made, enlarged to fill the disc.
