@@ -4,9 +4,7 @@
 html, body { margin: 0; height: 100%; overflow: hidden; background: #080c12; }
 
 .app { display: flex; flex-direction: column; height: 100dvh; background: #0d1119; }
-.app > header { display: flex; align-items: center; gap: 1rem; height: 3.25rem; padding: 0 1rem; flex: none; border-bottom: 1px solid var(--border); }
 .app > main { flex: 1; min-height: 0; }
-h1 { margin: 0; font: italic 500 1.25rem Georgia, serif; white-space: nowrap; }
 
 /* A canvas, with an <svg> of handles and labels over it. */
 .picture { position: relative; height: 100%; min-height: 0; overflow: hidden; }

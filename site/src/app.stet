@@ -2,6 +2,7 @@
 import browser
 import extra/panes { Pane, Panes }
 import ./stage
+import ./toolbar { Toolbar }
 
 const halves = [Pane { label: "Traffic", least: 160 }, Pane { label: "Painting", least: 160 }]
 
@@ -17,7 +18,7 @@ task follow_window {
 
 view Page() {
   <div class="app dark">
-    <header><h1>"Hops That Draw Ferns"</h1></header>
+    <Toolbar/>
     if stage.has_gpu == false { <p class="alert danger">"This page needs WebGPU."</p> }
     <main>
       <Panes panes={halves} is_stacked={@is_upright}>

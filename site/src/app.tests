@@ -48,6 +48,21 @@ test "bright beads stroll along a link" {
   expect 1 <= bead_pixels <= 15
 }
 
+test "three stations paint a triangle of triangles, each corner in its station's color" {
+  set_time_limit(3m)
+  tab = open_with_gpu()
+  tab.click("Triangle")
+  look_after(tab, 5s)
+  (top, right, left) =
+    (paint_at(tab, 0.12, -0.653), paint_at(tab, 0.745, 0.43), paint_at(tab, -0.745, 0.43))
+  expect top.r > 100 and top.g > top.b + 40
+  expect right.r > 100 and right.b > right.g
+  expect left.b > 100 and left.b > left.r + 40
+  for (x, y) in [(0.0, 0.3), (0.0, -0.28), (0.5, 0.58)] {
+    expect brightness(paint_at(tab, x, y)) < 45
+  }
+}
+
 test "a browser without WebGPU is told so" {
   expect open_tab("/").is_visible("This page needs WebGPU.")
 }

@@ -13,13 +13,15 @@ pub fn open_with_gpu(address: Str = "/") -> BrowserTab {
   tab
 }
 
+// The pictures don't fade while nothing is drawn, so this wipes them by resizing the window.
 pub fn look_after(tab: BrowserTab, time: Duration) {
+  tab.set_gpu_drawing(false)
+  tab.resize(900, 604)
   wait(time)
+  tab.resize(900, 600)
   tab.set_gpu_drawing(true)
   wait(300ms)
 }
-
-pub fn look_away(tab: BrowserTab) { tab.set_gpu_drawing(false) }
 
 // The color at a place on the canvas, where 1 is the edge of the square that stations shrink.
 pub fn paint_at(tab: BrowserTab, x: F64, y: F64) -> TestColor {

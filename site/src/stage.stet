@@ -37,6 +37,12 @@ task play {
   loop {
     now = await Window.next_frame()
 
+    for order in studio.take_orders() {
+      match order {
+        :start_over(network) => world.start_over(network)
+      }
+    }
+
     // A hidden tab gets no frames, so the gap is limited.
     world.step(studio.network, F32(min(now - last_frame, 100.0) / 1000))
     last_frame = now

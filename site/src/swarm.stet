@@ -36,11 +36,10 @@ pub type Swarm { pub readonly tokens: gpu.Buffer<Token> }
 
 // The tokens start out all over the canvas, and are dealt evenly among the stations.
 pub fn Swarm.new(network: Network) -> Swarm {
-  ids = gpu.Buffer.of(network.ids())
   tokens = gpu.Buffer.filled_by(token_count, k => {
     mark = Mark { at: vec2(random(3 * k), random(3 * k + 1)) * 2 - 1, tint: Vec2.zero() }
     Token {
-      trip: Trip(ids.items()[k % ids.size]),
+      trip: Trip(0),
       last_mark: mark,
       mark,
       progress: random(3 * k + 2),
@@ -48,7 +47,19 @@ pub fn Swarm.new(network: Network) -> Swarm {
     }
   })
 
-  Swarm { tokens }
+  var swarm = Swarm { tokens }
+  swarm.deal(network)
+  swarm
+}
+
+// Deals the same tokens into another network. They keep their marks, so the old picture turns into
+// the new one.
+pub fn Swarm.deal(edit self, network: Network) {
+  ids = gpu.Buffer.of(network.ids())
+  @tokens.each((k, edit token) => {
+    (token.trip, token.is_strolling) = (Trip(ids.items()[k % ids.size]), false)
+    token.last_mark = token.mark
+  })
 }
 
 // Sends each token but the strollers along one link, and through the station at its end.

@@ -10,9 +10,17 @@ import ./viewport { Viewport }
 
 const hops_per_frame = 3
 
-pub type World { swarm: Swarm, film: Film, still_frames: Int = 0 }
+// `subject` is what the last frame painted, which has been the same for `still_frames`.
+pub type World { swarm: Swarm, film: Film, subject: Subject? = none, still_frames: Int = 0 }
+
+data Subject { network: Network, lens: Viewport, width: Int, height: Int }
 
 pub fn World.new(network: Network) -> World { World { swarm: Swarm(network), film: Film(1, 1) } }
+
+pub fn World.start_over(edit self, network: Network) {
+  @swarm.deal(network)
+  @subject = none
+}
 
 pub fn World.step(edit self, network: Network, seconds: F32) {
   @swarm.stroll(network.links, seconds)
@@ -27,8 +35,10 @@ pub fn World.paint(edit self, canvas: HTMLCanvasElement, network: Network, lens:
     @film.stamp(@swarm, camera)
   }
 
+  subject = Subject { network, lens, width: canvas.width, height: canvas.height }
+  @still_frames = if @subject == subject { @still_frames + 1 } else { 0 }
+  @subject = subject
   @film.develop(@still_frames)
-  @still_frames += 1
   print.show(graphics.Frame.new(canvas), @film.average)
 }
 

@@ -12,8 +12,8 @@ const bend: F32 = 0.62
 // A pointer this near to a link is on it.
 const link_reach = 5
 
-// `radius` is each station's.
-pub data Chart { centers: [Vec2; most_stations], radius: F32 }
+// `middle` is the ring's, and `radius` is each station's.
+pub data Chart { middle: Vec2, centers: [Vec2; most_stations], radius: F32 }
 
 pub fn Chart.new(network: Network) -> Chart {
   ids = network.ids()
@@ -22,18 +22,21 @@ pub fn Chart.new(network: Network) -> Chart {
 
   // An odd ring has a station at the top, and an even one has a flat top.
   first_angle = -pi / 2 - (if ids.size % 2 == 0 { pi / count } else { 0 })
+
+  // A square of stations can reach into the corners, and a triangle looks centered if it's lowered.
+  middle = vec2(0, if ids.size == 3 { 18 } else { 0 })
   ring_radius = (if ids.size == 4 { 120 } else { 100 }) - 2 * radius
   var centers = [Vec2.zero(); most_stations]
   for place, id in ids {
-    centers[id] = direction(first_angle + tau * F32(place) / count) * ring_radius
+    centers[id] = middle + direction(first_angle + tau * F32(place) / count) * ring_radius
   }
 
-  Chart { centers, radius }
+  Chart { middle, centers, radius }
 }
 
 // A station's link to itself goes around this point, which is where its name is written.
 pub fn Chart.loop_center(self, id: StationId) -> Vec2 {
-  @centers[id] + @centers[id].normalize_or_zero() * (@radius * 1.3)
+  @centers[id] + (@centers[id] - @middle).normalize_or_zero() * (@radius * 1.3)
 }
 
 // The path of a link, from one station's rim to the other's.
@@ -49,7 +52,7 @@ pub fn Chart.arc(self, link: Link) -> Arc {
 fn Chart.loop_arc(self, id: StationId) -> Arc {
   // This is the angle at which circles of these sizes cross.
   hidden: F32 = 0.82
-  start = angle_of(@centers[id]) + pi + hidden
+  start = angle_of(@centers[id] - @middle) + pi + hidden
   Arc { center: @loop_center(id), radius: @radius * 0.56, start, sweep: tau - 2 * hidden }
 }
 

@@ -1,10 +1,9 @@
 import ../affine { Affine }
-import ../patterns
-import ../rules/network { Hue }
+import ../assembly { Part, assemble }
 
 fn fully_linked(count: Size) -> Network {
-  part: (Affine, Hue) = (Affine.square(Vec2.zero(), 0.5), 0)
-  patterns.assemble(List.filled(count, part), (_, _) => 1)
+  part: Part = (Affine.square(Vec2.zero(), 0.5), 0)
+  assemble(List.filled(count, part), (_, _) => 1)
 }
 
 test "every link runs from rim to rim, and stays on the chart" {

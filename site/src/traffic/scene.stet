@@ -7,6 +7,7 @@ import ../swarm { Swarm }
 import ../viewport { Viewport }
 import ./chart { Chart }
 import ./fixtures
+import ./miniatures
 import ./streams
 
 pub const whole_chart = Viewport { reach: 104 }
@@ -23,7 +24,7 @@ pub fn draw(take frame: Frame, network: Network, swarm: Swarm, time: F32) {
     pass.camera = camera
     pass.fill(pixel => pixel.sample(before, pixel.uv).rgb() * 0.75)
     streams.draw_on_links(edit pass, chart, network.links, swarm, time, pixel_size)
-    streams.draw_in_stations(edit pass, chart, network, swarm, pixel_size)
+    miniatures.draw(edit pass, chart, network, swarm, pixel_size)
   })
 
   frame.render_to_screen(black, (edit pass) => {

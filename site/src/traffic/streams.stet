@@ -1,11 +1,9 @@
-// Draws the tokens themselves, so a link is as bright as it's busy.
+// Draws the tokens on their links, so a link is as bright as it's busy.
 import gpu
 import graphics { RenderPass }
 import shading { Rgb, Rgba, Vec2, sin, smoothstep, sqrt, vec2, white }
-import ../affine { Affine }
 import ../ink
 import ../rules/links { Links, most_stations }
-import ../rules/network { Network }
 import ../swarm { Swarm, Token, possible_strollers }
 import ./chart { Arc, Chart }
 
@@ -94,28 +92,4 @@ fn Bead.light(self) -> Rgba {
   distance = @offset.length()
   core = (@color + white * 0.45) * smoothstep(0.3, 0.16, distance)
   (core + @color * (0.3 * smoothstep(1, 0, distance).powi(3))).with_alpha(@fade)
-}
-
-// Each station is a small window on the marks that it has just made, enlarged to fill the disc.
-pub fn draw_in_stations(
-  edit pass: RenderPass,
-  chart: Chart,
-  network: Network,
-  swarm: Swarm,
-  pixel_size: F32,
-) {
-  shapes = gpu.Buffer.of(
-    network.slots.map(
-      slot => slot.map(station => Affine.from_frame(station.frame))
-        else Affine.square(Vec2.zero(), 0)
-    )
-  )
-  brightness = 0.006 / (pixel_size * pixel_size)
-  pass.draw_points(swarm.tokens, :add, token => {
-    shape = shapes.items()[token.trip.to]
-    offset = (token.mark.at - shape.center) * (0.74 / max(shape.scale(), 0.01))
-    color =
-      ink.color_of(token.mark.tint).with_alpha(brightness * smoothstep(1, 0.95, offset.length()))
-    (chart.centers[token.trip.to] + offset * chart.radius, color)
-  })
 }

@@ -1,0 +1,57 @@
+// Puts a network together from a list of shapes.
+import random
+import shading { Vec2 }
+import ./affine { Affine }
+import ./rules/links { Link, Weight }
+import ./rules/network { Hue, Network, Station }
+import ./rules/trip { Trip }
+
+pub type Part = (Affine, Hue)
+
+// Makes a station for each part, and asks `weight` about each pair of them.
+pub fn assemble(parts: [Part], weight: fn(Int, Int) -> Weight) -> Network {
+  stations = parts.map(((shape, hue)) => {
+    Station { frame: shape.to_frame() else panic("a pattern's frames must shrink"), hue }
+  })
+
+  var made = Network(0, stations[0])
+  for id, station in stations { made.put(id, station) }
+  for from in 0..parts.size {
+    for to in 0..parts.size { made.set_weight(Link { from, to }, weight(from, to)) }
+  }
+
+  made
+}
+
+// Moves the frames so that they paint the same picture, but centered and filling the canvas. If
+// that would take a frame out of bounds, they stay where they are.
+pub fn fitted(network: Network) -> Network {
+  (low, high) = bounds(network)
+  (middle, growth) = (low.mix(high, 0.5), 1.96 / (high - low).max_abs_component())
+  var moved = network
+  for id, slot in network.slots {
+    station = slot else continue
+    shape = Affine.from_frame(station.frame)
+    center = (shape.apply(middle) - middle) * growth
+    frame = Affine { ..shape, center }.to_frame() else return network
+    moved.put(id, Station { ..station, frame })
+  }
+
+  moved
+}
+
+// Follows one token for a while, and returns two corners of the box that it painted in.
+pub fn bounds(network: Network) -> (Vec2, Vec2) {
+  var dice = random.new(1), trip = Trip(network.ids()[0]), at = Vec2.zero()
+  var low = at, high = at
+  for hops in 0..6000 {
+    trip.hop(network.links, u32.wrap(dice.next()))
+    station = network.slots[trip.to] else panic("hops end at stations")
+    at = Affine.from_frame(station.frame).apply(at)
+
+    // The token takes a while to find the picture.
+    (low, high) = if hops < 100 { (at, at) } else { (low.min(at), high.max(at)) }
+  }
+
+  (low, high)
+}
