@@ -3,6 +3,7 @@ import browser
 import extra/panes { Pane, Panes }
 import ./stage
 import ./toolbar { Toolbar }
+import ./traffic/board { Board }
 
 const halves = [Pane { label: "Traffic", least: 160 }, Pane { label: "Painting", least: 160 }]
 
@@ -24,14 +25,7 @@ view Page() {
       <Panes panes={halves} is_stacked={@is_upright}>
         view pane(index) {
           if index == 0 {
-            <div class="picture">
-              <canvas
-                id="traffic"
-                role="img"
-                aria-label="Tokens on their way between stations"
-                on.mount={stage.show_traffic_on(element)}
-              ></canvas>
-            </div>
+            <Board/>
           } else {
             <div class="picture">
               <canvas

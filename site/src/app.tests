@@ -1,8 +1,8 @@
 import shading { vec2 }
-import test_tabs { open_tab }
-import ./browsing { brightness, look_after, open_with_gpu, paint_at, traffic_at }
+import test_tabs { BrowserTab, css, open_tab, wait }
+import ./browsing { brightness, look_after, open_with_gpu, paint_at, stroke, traffic_at }
 import ./patterns
-import ./rules/links { Link }
+import ./rules/links { Link, StationId }
 import ./traffic/chart { Chart }
 
 with test_tabs
@@ -65,4 +65,69 @@ test "three stations paint a triangle of triangles, each corner in its station's
 
 test "a browser without WebGPU is told so" {
   expect open_tab("/").is_visible("This page needs WebGPU.")
+}
+
+fn triangle_chart() -> Chart { Chart(patterns.triangle()) }
+
+fn cut(tab: BrowserTab, from: StationId, to: StationId) {
+  arc = triangle_chart().arc(Link { from, to })
+  stroke(tab, "#board", [arc.point(0.5, aside: 6), arc.point(0.5, aside: -3)])
+}
+
+// Whether the triangle has the part that the link from A to B paints, and a smaller copy of it.
+fn parts_painted(tab: BrowserTab) -> List<Bool> {
+  [paint_at(tab, 0.62, 0.213), paint_at(tab, -0.19, 0.54)].map(color => brightness(color) > 80)
+}
+
+test "a swipe cuts a link and its parts of the painting, and a drag brings them back" {
+  set_time_limit(3m)
+  tab = open_with_gpu()
+  tab.click("Triangle")
+  chart = triangle_chart()
+  (there, back) = (chart.arc(Link { from: 0, to: 1 }), chart.arc(Link { from: 1, to: 0 }))
+  cut(tab, 0, 1)
+  look_after(tab, 4s)
+  expect parts_painted(tab) == [false, false]
+  expect brightness(traffic_at(tab, there.point(0.5))) < 50
+  expect brightness(traffic_at(tab, back.point(0.5))) > 80
+
+  stroke(tab, "#board", [chart.centers[0], chart.centers[1]])
+  wait(400ms)
+  expect parts_painted(tab) == [true, true]
+  expect brightness(traffic_at(tab, there.point(0.5))) > 80
+}
+
+test "a station that traffic leaves for good is dimmed, and its corner goes dark" {
+  set_time_limit(3m)
+  tab = open_with_gpu()
+  tab.click("Triangle")
+  cut(tab, 1, 0)
+  expect tab.count(css(".name.dimmed")) == 0
+  cut(tab, 2, 0)
+  expect tab.texts(css(".name.dimmed")) == ["A"]
+  expect tab.is_visible("Traffic will leave A for good.")
+
+  look_after(tab, 4s)
+  chart = triangle_chart()
+  rims = [0, 1].map(
+    id => brightness(traffic_at(tab, chart.centers[id] + vec2(0.96, -0.28) * chart.radius))
+  )
+  expect 45 < rims[0] < 100 and rims[1] > 150
+  expect brightness(paint_at(tab, 0.12, -0.653)) < 30
+}
+
+test "a loop is drawn by leaving a station and coming back, and a click draws nothing" {
+  set_time_limit(1m)
+  tab = open_tab("/")
+  tab.click("Triangle")
+  for to in 0..3 { cut(tab, 2, to) }
+  expect tab.texts(css(".forecast"))
+    == ["Traffic will leave A and B for good. Tokens wait at C until you draw a link out."]
+
+  station = triangle_chart().centers[2]
+  stroke(tab, "#board", [station])
+  expect tab.count(css(".weight")) == 6
+  stroke(tab, "#board", [station, station + vec2(0, 35), station])
+  expect tab.count(css(".weight")) == 7
+  expect tab.texts(css(".forecast")) == ["Traffic will leave A and B for good."]
 }

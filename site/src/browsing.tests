@@ -39,3 +39,13 @@ fn color_in(tab: BrowserTab, canvas: Str, x: F64, y: F64) -> TestColor {
 }
 
 pub fn brightness(color: TestColor) -> Int { max(color.r, max(color.g, color.b)) }
+
+// Presses at the first point of an <svg>, moves through the others, and lets go.
+pub fn stroke(tab: BrowserTab, svg: Str, points: [Vec2]) {
+  for index, point in points {
+    tab.point_at(css(svg), F64(point.x), F64(point.y))
+    if index == 0 { tab.pointer_down() }
+  }
+
+  tab.pointer_up()
+}

@@ -1,18 +1,44 @@
 // The network that's being worked on, and each way of changing it.
 import ./patterns { Pattern }
+import ./rules/links { Link, StationId, Weight }
 import ./rules/network { Network }
+
+pub type Selection = nothing | station(StationId) | link(Link)
 
 // What a change asks of the tokens, besides following the new links.
 pub type Order = start_over(Network)
 
 pub var network = Pattern.fern.network()
+pub var selection = Selection.nothing
+
+// It's none once the pattern has been changed.
 pub var pattern: Pattern? = :fern
 
 var orders: List<Order> = []
 
 pub fn take_orders() -> List<Order> { replace(edit @orders, []) }
 
+pub fn select(chosen: Selection) { @selection = chosen }
+
 pub fn open(chosen: Pattern) {
-  (@network, @pattern) = (chosen.network(), chosen)
+  (@network, @pattern, @selection) = (chosen.network(), chosen, :nothing)
   @orders = [:start_over(@network)]
+}
+
+pub fn set_weight(link: Link, weight: Weight) {
+  @network.set_weight(link, weight)
+  @pattern = none
+  if weight == 0 and @selection == :link(link) { @selection = :nothing }
+}
+
+// A link that's already there keeps its weight.
+pub fn draw_link(link: Link) {
+  if @network.links.weight(link) == 0 { set_weight(link, usual_weight(@network, link.to)) }
+  @selection = :link(link)
+}
+
+// A new link is like the others into its station, so cutting one and drawing it again usually
+// brings back the same picture.
+fn usual_weight(current: Network, to: StationId) -> Weight {
+  current.links.exits.map(exits => exits[to]).filter(weight => weight > 0).min() else 1
 }

@@ -13,3 +13,9 @@ pub fn Viewport.camera(self, width: F32, height: F32) -> Camera2d {
 pub fn Viewport.pixel_size(self, width: F32, height: F32) -> F32 {
   2 * @reach / max(min(width, height), 1)
 }
+
+// The place that's under the pointer.
+pub fn Viewport.under(self, event: PointerEvent) -> Vec2 {
+  from_middle = vec2(F32(event.x - event.width / 2), F32(event.y - event.height / 2))
+  @center + from_middle * @pixel_size(F32(event.width), F32(event.height))
+}

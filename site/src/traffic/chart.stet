@@ -68,6 +68,15 @@ pub fn Chart.link_at(self, network: Network, at: Vec2) -> Link? {
   if @arc(nearest).distance(at) <= link_reach { nearest } else { none }
 }
 
+pub fn Chart.links_across(self, network: Network, from: Vec2, to: Vec2) -> List<Link> {
+  network.links.drawn().filter(link => @arc(link).is_crossed(from, to))
+}
+
+// Where a link's weight is written. Links cross near their middles, so it's nearer the start.
+pub fn Chart.label_place(self, link: Link) -> Vec2 {
+  @arc(link).point(if link.from == link.to { 0.5 } else { 0.3 }, aside: 4.5)
+}
+
 // Part of a circle, which runs clockwise from the angle `start`.
 pub data Arc { center: Vec2, radius: F32, start: F32, sweep: F32 }
 
@@ -85,5 +94,11 @@ pub fn Arc.locate(self, at: Vec2) -> Vec2 {
 }
 
 pub fn Arc.distance(self, at: Vec2) -> F32 { (at - @point(clamp(@locate(at).x, 0, 1))).length() }
+
+// Whether a short step of the pointer goes from one side of the arc to the other.
+fn Arc.is_crossed(self, from: Vec2, to: Vec2) -> Bool {
+  (before, after) = (@locate(from).y, @locate(to).y)
+  (before < 0) != (after < 0) and 0 <= @locate(from.mix(to, before / (before - after))).x <= 1
+}
 
 fn angle_of(toward: Vec2) -> F32 { toward.y.atan2(toward.x) }

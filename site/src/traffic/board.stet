@@ -1,0 +1,124 @@
+// The traffic's canvas, with its labels, and the strokes that draw and cut links.
+import browser
+import shading { Vec2 }
+import ../rules/links { Link, StationId }
+import ../rules/reach
+import ../stage
+import ../studio { Selection }
+import ../words
+import ./chart { Arc, Chart }
+import ./scene { whole_chart }
+
+// A stroke from a station draws a link, and one from anywhere else cuts the links that it crosses.
+// It's only a click until it `has_moved`.
+data Stroke { station: StationId?, start: Vec2, end: Vec2, has_moved: Bool = false }
+
+const click_slack = 4
+
+// With more links than this, only the chosen station's have their weights written on them.
+const most_labels = 16
+
+var stroke: Stroke? = none
+var hovered = Selection.nothing
+live layout = Chart(studio.network)
+
+fn thing_at(at: Vec2) -> Selection {
+  if @layout.station_at(studio.network, at) is some(id) { return :station(id) }
+  if @layout.link_at(studio.network, at) is some(link) { :link(link) } else { :nothing }
+}
+
+fn press(at: Vec2) {
+  @stroke = Stroke { station: @layout.station_at(studio.network, at), start: at, end: at }
+}
+
+fn move(at: Vec2) {
+  @hovered = thing_at(at)
+  held = @stroke else return
+  if held.station is some(id) {
+    @stroke = Stroke { ..held, end: at, has_moved: held.has_moved or @hovered != :station(id) }
+  } else if held.has_moved or (at - held.start).length() > click_slack {
+    for link in @layout.links_across(studio.network, held.end, at) { studio.set_weight(link, 0) }
+    @stroke = Stroke { ..held, end: at, has_moved: true }
+  }
+}
+
+fn lift(at: Vec2) {
+  held = @stroke.take() else return
+  if not held.has_moved {
+    studio.select(thing_at(at))
+  } else if held.station is some(from) and thing_at(at) is :station(to) {
+    studio.draw_link(Link { from, to })
+  }
+}
+
+pub view Board() {
+  <div class="picture">
+    <canvas
+      id="traffic"
+      role="img"
+      aria-label="Tokens on their way between stations"
+      on.mount={stage.show_traffic_on(element)}
+    ></canvas>
+    <svg
+      id="board"
+      viewBox="-104 -104 208 208"
+      aria-hidden="true"
+      class.pointing={@hovered != :nothing}
+      on.pointerdown={if event.button == 0 { press(whole_chart.under(event)) }}
+      on.pointermove={move(whole_chart.under(event))}
+      on.pointerup={lift(whole_chart.under(event))}
+      on.pointercancel={@stroke = none}
+      on.pointerleave={@hovered = :nothing}
+    >
+      <g class="hovered"><Outline of={@hovered}/></g>
+      <g class="selected"><Outline of={studio.selection}/></g>
+      <Labels/>
+      if @stroke is some(held) and held.has_moved {
+        <line
+          class.cutting={held.station is none}
+          x1={held.start.x}
+          y1={held.start.y}
+          x2={held.end.x}
+          y2={held.end.y}
+        />
+      }
+    </svg>
+    <p class="caption forecast" role="status">{words.forecast(studio.network)}</p>
+  </div>
+}
+
+view Labels() {
+  for id in studio.network.ids() {
+    at = @layout.loop_center(id)
+    <text
+      class="name"
+      class.dimmed={reach.is_transient(studio.network.links, id)}
+      x={at.x}
+      y={at.y}
+    >
+      {words.name(id)}
+    </text>
+  }
+
+  drawn = studio.network.links.drawn()
+
+  for index, link in drawn key index {
+    if drawn.size > most_labels and studio.selection != :station(link.from) { continue }
+    at = @layout.label_place(link)
+    <text class="weight" x={at.x} y={at.y}>{studio.network.links.weight(link)}</text>
+  }
+}
+
+view Outline(of: Selection) {
+  if of is :station(id) and studio.network.has(id) {
+    <circle cx={@layout.centers[id].x} cy={@layout.centers[id].y} r={@layout.radius + 1.8}/>
+  } else if of is :link(link) and studio.network.links.weight(link) > 0 {
+    <path d={path_of(@layout.arc(link))}/>
+  }
+}
+
+fn path_of(arc: Arc) -> Text {
+  (start, middle, end) = (arc.point(0), arc.point(0.5), arc.point(1))
+  bend = "A {arc.radius} {arc.radius} 0 0 1"
+  "M {start.x} {start.y} {bend} {middle.x} {middle.y} {bend} {end.x} {end.y}"
+}
