@@ -1,6 +1,8 @@
 // The page: the traffic and the painting, side by side.
 import browser
 import extra/panes { Pane, Panes }
+import widgets/toasts
+import ./inspector { Inspector }
 import ./stage
 import ./toolbar { Toolbar }
 import ./traffic/board { Board }
@@ -25,7 +27,7 @@ view Page() {
       <Panes panes={halves} is_stacked={@is_upright}>
         view pane(index) {
           if index == 0 {
-            <Board/>
+            <div class="traffic"><Board/><Inspector/></div>
           } else {
             <div class="picture">
               <canvas
@@ -39,5 +41,6 @@ view Page() {
         }
       </Panes>
     </main>
+    <toasts.ToastList/>
   </div>
 }

@@ -2,11 +2,18 @@
 import browser
 import gpu
 import math { tau }
+import ./rules/links { most_stations }
 import ./studio
 import ./viewport { Viewport }
 import ./world { World }
 
+const census_milliseconds = 500.0
+
 pub var has_gpu: Bool? = none
+
+// How many tokens each station had when they were last counted.
+pub var census = List.filled(most_stations, 0)
+
 var traffic_canvas: HTMLCanvasElement? = none
 var painting_canvas: HTMLCanvasElement? = none
 
@@ -33,13 +40,14 @@ task play {
     and @painting_canvas is some(painting)
 
   var world = World(studio.network)
-  var last_frame = await Window.next_frame()
+  var last_frame = await Window.next_frame(), next_census = 0.0
   loop {
     now = await Window.next_frame()
 
     for order in studio.take_orders() {
       match order {
         :start_over(network) => world.start_over(network)
+        :evacuate(station, ways_out, rest) => world.swarm.evacuate(station, ways_out, rest)
       }
     }
 
@@ -48,5 +56,18 @@ task play {
     last_frame = now
     world.paint(painting, studio.network, Viewport { reach: 1.15 })
     world.show_traffic(traffic, studio.network, F32(now / 1000 % tau))
+    if now >= next_census {
+      publish_census(world.swarm.census())
+      next_census = now + census_milliseconds
+    }
   }
+}
+
+// The counts are all started before any is awaited, so that they're of the same moment.
+action publish_census(counts: List<gpu.Value<u32>>) {
+  skip if running
+
+  var totals = List<Int>()
+  for count in counts { totals.push(await count.read()) }
+  @census = totals
 }

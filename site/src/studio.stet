@@ -1,12 +1,15 @@
 // The network that's being worked on, and each way of changing it.
+import widgets/toasts
+import ./assembly
 import ./patterns { Pattern }
-import ./rules/links { Link, StationId, Weight }
-import ./rules/network { Network }
+import ./rules/links { Link, Links, StationId, Weight }
+import ./rules/network { Network, Station }
+import ./words
 
 pub type Selection = nothing | station(StationId) | link(Link)
 
 // What a change asks of the tokens, besides following the new links.
-pub type Order = start_over(Network)
+pub type Order = start_over(Network) | evacuate(station: StationId, ways_out: Links, rest: Network)
 
 pub var network = Pattern.fern.network()
 pub var selection = Selection.nothing
@@ -41,4 +44,27 @@ pub fn draw_link(link: Link) {
 // brings back the same picture.
 fn usual_weight(current: Network, to: StationId) -> Weight {
   current.links.exits.map(exits => exits[to]).filter(weight => weight > 0).min() else 1
+}
+
+pub fn set_station(id: StationId, station: Station) {
+  @network.put(id, station)
+  @pattern = none
+}
+
+pub fn add_station() {
+  id = @network.free_slot() else return
+  assembly.add_newcomer(edit @network, id)
+  (@pattern, @selection) = (none, :station(id))
+}
+
+pub fn remove_station(id: StationId) {
+  ways_out = @network.remove(id) else {
+    toasts.show(
+      "First draw a link from {words.name(id)} to another station, for its tokens to leave by."
+    )
+    return
+  }
+
+  @orders.push(:evacuate(id, ways_out, @network))
+  (@pattern, @selection) = (none, :nothing)
 }

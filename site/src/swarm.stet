@@ -92,6 +92,11 @@ pub fn Swarm.evacuate(edit self, station: StationId, ways_out: Links, network: N
   })
 }
 
+// Starts to count the tokens that are at each station, or on their way to it.
+pub fn Swarm.census(self) -> List<gpu.Value<u32>> {
+  List.filled_by(most_stations, id => @tokens.count(token => token.trip.to == id))
+}
+
 fn Token.hop(edit self, drawn: Links, effects: [Effect; most_stations]) {
   (@came_by, @last_mark) = (@trip.from, @mark)
   @trip.hop(drawn, @roll())

@@ -11,7 +11,7 @@ import ./viewport { Viewport }
 const hops_per_frame = 3
 
 // `subject` is what the last frame painted, which has been the same for `still_frames`.
-pub type World { swarm: Swarm, film: Film, subject: Subject? = none, still_frames: Int = 0 }
+pub type World { pub swarm: Swarm, film: Film, subject: Subject? = none, still_frames: Int = 0 }
 
 data Subject { network: Network, lens: Viewport, width: Int, height: Int }
 

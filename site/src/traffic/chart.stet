@@ -74,7 +74,7 @@ pub fn Chart.links_across(self, network: Network, from: Vec2, to: Vec2) -> List<
 
 // Where a link's weight is written. Links cross near their middles, so it's nearer the start.
 pub fn Chart.label_place(self, link: Link) -> Vec2 {
-  @arc(link).point(if link.from == link.to { 0.5 } else { 0.3 }, aside: 4.5)
+  if link.from == link.to { @arc(link).point(0.3, aside: 6) } else { @arc(link).point(0.3) }
 }
 
 // Part of a circle, which runs clockwise from the angle `start`.

@@ -1,0 +1,72 @@
+import test_tabs { BrowserTab, css, open_tab, wait }
+import ./browsing { open_with_gpu, stroke }
+import ./patterns
+import ./traffic/chart { Chart }
+
+with test_tabs
+
+fn set_weights(tab: BrowserTab, from: Str, weights: [Int]) {
+  tab.click("Station {from}")
+  for to, weight in weights {
+    tab.type("Weight to {name(to)}", "{weight}")
+    tab.press("enter")
+  }
+}
+
+fn thousands(tab: BrowserTab) -> List<Int> {
+  tab.texts(css(".count")).map(text => ((text.replace(",", "").to_int() else -9999) + 500) / 1000)
+}
+
+test "the GPU shares tokens out by weight, and loses none when a station comes or goes" {
+  set_time_limit(3m)
+  tab = open_with_gpu()
+  tab.click("Triangle")
+  for from in ["A", "B", "C"] { set_weights(tab, from, [1, 3, 6]) }
+  wait(5s)
+  expect thousands(tab) == [10, 30, 60]
+  expect tab.is_visible("100,000 tokens")
+
+  tab.click("Remove")
+  wait(1s)
+  expect thousands(tab) == [25, 75]
+  expect tab.is_visible("100,000 tokens")
+
+  tab.click("Add a station")
+  set_weights(tab, "C", [0, 0, 0])
+  wait(4s)
+  expect tab.texts(css(".count")) == ["0", "0", "100,000"]
+}
+
+test "a station stays if its tokens have no link to leave by" {
+  tab = open_tab("/")
+  tab.click("Dragon")
+  set_weights(tab, "B", [0, 1])
+  tab.click("Remove")
+  expect tab.is_visible("First draw a link from B to another station, for its tokens to leave by.")
+  expect tab.texts(css(".name")) == ["A", "B"]
+}
+
+test "a weight has to be a whole number from 0 to 99" {
+  tab = open_tab("/")
+  tab.click("Dragon")
+  set_weights(tab, "A", [7, 99])
+  tab.type("Weight to A", each("2.5", "-1", "100", ""))
+  tab.press("enter")
+  expect tab.texts(css(".weight")) == ["7", "99", "1", "1"]
+}
+
+test "there's room for eight stations" {
+  tab = open_tab("/")
+  for _ in 0..4 { tab.click("Add a station") }
+  expect tab.is_disabled("Add a station") and tab.is_visible("Station H")
+}
+
+test "a link that's clicked can be weighted and cut" {
+  set_time_limit(1m)
+  tab = open_tab("/")
+  stroke(tab, "#board", [Chart(patterns.fern()).arc(Link { from: 0, to: 1 }).point(0.5)])
+  tab.type("Weight", "9")
+  expect tab.is_visible("Of the tokens that leave A, 9 in 55 go to B.")
+  tab.click("Cut")
+  expect tab.texts(css(".weight"))[..4] == ["40", "1", "5", "40"]
+}
