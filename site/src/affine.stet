@@ -2,6 +2,8 @@
 // `to_frame` before a station can have it.
 import shading { Vec2, direction, vec2 }
 import ./rules/frame { Coordinate, Frame, Point, unit }
+import ./rules/links { StationId }
+import ./rules/network { Network }
 
 pub data Affine { center: Vec2, across: Vec2, down: Vec2 }
 pub Affine is vector
@@ -12,6 +14,12 @@ pub fn Affine.from_frame(source: Frame) -> Affine {
     across: from_point(source.across),
     down: from_point(source.down),
   }
+}
+
+// An empty slot gives a point.
+pub fn Affine.of_station(network: Network, id: StationId) -> Affine {
+  station = network.slots[id] else return Affine.square(Vec2.zero(), 0)
+  Affine.from_frame(station.frame)
 }
 
 // A square that's turned clockwise by an angle in radians.
@@ -36,6 +44,11 @@ pub fn Affine.scale(self) -> F32 { max(@across.length(), @down.length()) }
 // The same shape, moved so that it takes `from` to `to`.
 pub fn Affine.pinned(self, from: Vec2, to: Vec2) -> Affine {
   Affine { ..self, center: @center + to - @apply(from) }
+}
+
+// Turns it about its center by the angle of `by`, and scales it by the length.
+pub fn Affine.turned(self, by: Vec2) -> Affine {
+  Affine { center: @center, across: @across.rotate(by), down: @down.rotate(by) }
 }
 
 fn from_point(point: Point) -> Vec2 { vec2(F32(point.x), F32(point.y)) / unit }

@@ -1,8 +1,8 @@
 // The page: the traffic and the painting, side by side.
-import browser
 import extra/panes { Pane, Panes }
 import widgets/toasts
 import ./inspector { Inspector }
+import ./painting/easel { Easel }
 import ./stage
 import ./toolbar { Toolbar }
 import ./traffic/board { Board }
@@ -29,14 +29,7 @@ view Page() {
           if index == 0 {
             <div class="traffic"><Board/><Inspector/></div>
           } else {
-            <div class="picture">
-              <canvas
-                id="painting"
-                role="img"
-                aria-label="The fractal that the tokens paint"
-                on.mount={stage.paint_on(element)}
-              ></canvas>
-            </div>
+            <Easel/>
           }
         }
       </Panes>

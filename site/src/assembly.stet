@@ -62,8 +62,7 @@ pub fn bounds(network: Network) -> (Vec2, Vec2) {
   var low = at, high = at
   for hops in 0..6000 {
     trip.hop(network.links, u32.wrap(dice.next()))
-    station = network.slots[trip.to] else panic("hops end at stations")
-    at = Affine.from_frame(station.frame).apply(at)
+    at = Affine.of_station(network, trip.to).apply(at)
 
     // The token takes a while to find the picture.
     (low, high) = if hops < 100 { (at, at) } else { (low.min(at), high.max(at)) }

@@ -2,9 +2,9 @@
 import browser
 import gpu
 import math { tau }
+import ./painting/lens
 import ./rules/links { most_stations }
 import ./studio
-import ./viewport { Viewport }
 import ./world { World }
 
 const census_milliseconds = 500.0
@@ -54,7 +54,7 @@ task play {
     // A hidden tab gets no frames, so the gap is limited.
     world.step(studio.network, F32(min(now - last_frame, 100.0) / 1000))
     last_frame = now
-    world.paint(painting, studio.network, Viewport { reach: 1.15 })
+    world.paint(painting, studio.network, lens.sight)
     world.show_traffic(traffic, studio.network, F32(now / 1000 % tau))
     if now >= next_census {
       publish_census(world.swarm.census())

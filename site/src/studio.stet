@@ -2,6 +2,7 @@
 import widgets/toasts
 import ./assembly
 import ./patterns { Pattern }
+import ./rules/frame { Frame }
 import ./rules/links { Link, Links, StationId, Weight }
 import ./rules/network { Network, Station }
 import ./words
@@ -49,6 +50,11 @@ fn usual_weight(current: Network, to: StationId) -> Weight {
 pub fn set_station(id: StationId, station: Station) {
   @network.put(id, station)
   @pattern = none
+}
+
+pub fn set_frame(id: StationId, frame: Frame) {
+  station = @network.slots[id] else return
+  set_station(id, Station { ..station, frame })
 }
 
 pub fn add_station() {

@@ -11,11 +11,10 @@ import ../swarm { Swarm }
 import ./chart { Chart }
 
 // `zoom` enlarges the station's frame to fill a disc of radius 1.
-data Miniature { center: Vec2 = Vec2.zero(), zoom: F32 = 0, brightness: F32 = 0 }
+data Miniature { center: Vec2, zoom: F32, brightness: F32 }
 
 fn Miniature.new(network: Network, id: StationId) -> Miniature {
-  station = network.slots[id] else return Miniature {}
-  shape = Affine.from_frame(station.frame)
+  shape = Affine.of_station(network, id)
   Miniature {
     center: shape.center,
     zoom: 0.74 / max(shape.scale(), 0.01),

@@ -1,0 +1,14 @@
+.frame { color: oklch(0.8 0.13 var(--hue)); opacity: 0.3; cursor: move; transition: opacity 0.2s; }
+svg:hover .frame { opacity: 0.6; }
+svg:hover .frame:hover, svg .frame.selected { opacity: 1; }
+.frame.dimmed { color: #6b7482; }
+.frame.dimmed .edge { stroke-dasharray: 1.5 1.5; }
+
+/* Clear strokes make thin frames and small knobs easy to pick up. */
+.margin { fill: transparent; stroke: transparent; stroke-width: 6; stroke-linejoin: round; }
+.knob { fill: white; stroke: transparent; stroke-width: 5; cursor: grab; filter: drop-shadow(0 0 0.6px black); }
+@media (pointer: coarse) { .knob { stroke-width: 14; } }
+
+.edge { fill: none; stroke: currentColor; stroke-width: 0.35; }
+circle { fill: #080c12; stroke: currentColor; stroke-width: 0.35; }
+text { font: italic 600 4.5px Georgia, serif; fill: currentColor; }

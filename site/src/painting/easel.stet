@@ -1,0 +1,127 @@
+// The painting's canvas, and the stations' frames that are dragged over it.
+import browser
+import shading { Vec2, vec2 }
+import ../affine { Affine }
+import ../rules/frame { Frame }
+import ../rules/links { StationId }
+import ../rules/reach
+import ../stage
+import ../studio
+import ../words
+import ./grip { Grip }
+import ./lens
+
+// A frame is dragged from how it was at the `start`, when the pointer was at `from`.
+data Drag {
+  id: StationId,
+  grip: Grip,
+  start: Frame,
+  from: Vec2 = Vec2.zero(),
+  is_at_limit: Bool = false,
+}
+
+var drag: Drag? = none
+
+fn grab(id: StationId, grip: Grip) {
+  station = studio.network.slots[id] else return
+  studio.select(:station(id))
+  @drag = Drag { id, grip, start: station.frame }
+}
+
+// If the press was on a frame, that has already been grabbed.
+fn press(event: PointerEvent) {
+  if edit @drag is some(held) { held.from = lens.sight.under(event) }
+}
+
+fn move(event: PointerEvent) {
+  held = @drag else return
+  distance = lens.sight.under(event) - held.from
+  wanted = held.grip.pull(Affine.from_frame(held.start), distance)
+  studio.set_frame(held.id, held.grip.drag(held.start, distance))
+  @drag = Drag { ..held, is_at_limit: held.grip != :body and wanted.to_frame() is none }
+}
+
+fn lift() {
+  if @drag.take() is none { studio.select(:nothing) }
+}
+
+live caption: Text = if @drag?.is_at_limit == true {
+  "A station has to shrink what it's given, so its frame stops here."
+} else if studio.selection is :station(_) {
+  "Drag the frame to move it, the round knob to turn it, or a square one to stretch it."
+} else {
+  studio.pattern?.caption else "Drag a frame to move its station's part of the picture."
+}
+
+pub view Easel() {
+  <div class="picture">
+    <canvas
+      id="painting"
+      role="img"
+      aria-label="The fractal that the tokens paint"
+      on.mount={stage.paint_on(element)}
+    ></canvas>
+    <svg
+      id="easel"
+      viewBox="-115 -115 230 230"
+      aria-hidden="true"
+      on.pointerdown={press(event)}
+      on.pointermove={move(event)}
+      on.pointerup={lift()}
+      on.pointercancel={lift()}
+    >
+      <Frames/>
+    </svg>
+    <p class="caption story">{@caption}</p>
+  </div>
+}
+
+// Small frames are drawn over large ones, so that each can be picked up.
+view Frames() {
+  for id in studio.network.ids().sorted_by(id => -Affine.of_station(studio.network, id).area()) {
+    <Outline id={id}/>
+  }
+
+  if studio.selection is :station(id) { <Knobs id={id}/> }
+}
+
+view Outline(id: StationId) {
+  station = studio.network.slots[id] else return
+  corners =
+    [vec2(-1, -1), vec2(1, -1), vec2(1, 1), vec2(-1, 1)].map(corner => on_screen(id, corner))
+  points = corners.map(corner => "{corner.x},{corner.y}").join(" ")
+
+  <g
+    class="frame"
+    class.selected={studio.selection == :station(id)}
+    class.dimmed={reach.is_transient(studio.network.links, id)}
+    style.--hue={station.hue}
+    on.pointerdown={if event.button == 0 { grab(id, :body) }}
+  >
+    <polygon class="margin" points={points}/>
+    <polygon class="edge" points={points}/>
+    <circle cx={corners[0].x} cy={corners[0].y} r="3.4"/>
+    <text x={corners[0].x} y={corners[0].y}>{words.name(id)}</text>
+  </g>
+}
+
+view Knobs(id: StationId) {
+  for grip in [Grip.side, Grip.top, Grip.corner] {
+    at = on_screen(id, grip.place())
+    <rect
+      class="knob"
+      x={at.x - 2}
+      y={at.y - 2}
+      width="4"
+      height="4"
+      rx={if grip == :corner { 2.0 } else { 0.4 }}
+      on.pointerdown={if event.button == 0 { grab(id, grip) }}
+    />
+  }
+}
+
+// Where a station puts a place on the canvas, in the units of the <svg>.
+fn on_screen(id: StationId, place: Vec2) -> Vec2 {
+  (Affine.of_station(studio.network, id).apply(place) - lens.sight.center)
+    * (115 / lens.sight.reach)
+}
