@@ -1,6 +1,7 @@
 // The page: the traffic and the painting, side by side.
 import extra/panes { Pane, Panes }
 import widgets/toasts
+import widgets/tooltips
 import ./inspector { Inspector }
 import ./painting/easel { Easel }
 import ./stage
@@ -35,5 +36,6 @@ view Page() {
       </Panes>
     </main>
     <toasts.ToastList/>
+    <tooltips.Tooltips/>
   </div>
 }

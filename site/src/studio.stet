@@ -1,6 +1,7 @@
 // The network that's being worked on, and each way of changing it.
 import widgets/toasts
 import ./assembly
+import ./painting/lens
 import ./patterns { Pattern }
 import ./rules/frame { Frame }
 import ./rules/links { Link, Links, StationId, Weight }
@@ -27,6 +28,7 @@ pub fn select(chosen: Selection) { @selection = chosen }
 pub fn open(chosen: Pattern) {
   (@network, @pattern, @selection) = (chosen.network(), chosen, :nothing)
   @orders = [:start_over(@network)]
+  lens.reset()
 }
 
 pub fn set_weight(link: Link, weight: Weight) {

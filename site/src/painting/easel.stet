@@ -1,10 +1,13 @@
 // The painting's canvas, and the stations' frames that are dragged over it.
 import browser
 import shading { Vec2, vec2 }
+import extra/gestures
+import extra/zoomable/buttons
 import ../affine { Affine }
 import ../rules/frame { Frame }
 import ../rules/links { StationId }
 import ../rules/reach
+import ../settings
 import ../stage
 import ../studio
 import ../words
@@ -21,6 +24,7 @@ data Drag {
 }
 
 var drag: Drag? = none
+var pointers = gestures.Pointers()
 
 fn grab(id: StationId, grip: Grip) {
   station = studio.network.slots[id] else return
@@ -28,26 +32,36 @@ fn grab(id: StationId, grip: Grip) {
   @drag = Drag { id, grip, start: station.frame }
 }
 
-// If the press was on a frame, that has already been grabbed.
+// If the press was on a frame, that has already been grabbed. A second finger makes it a pinch.
 fn press(event: PointerEvent) {
+  if event.button != 0 { return }
+  @pointers.press(event)
+  if @pointers.count() > 1 { @drag = none }
   if edit @drag is some(held) { held.from = lens.sight.under(event) }
 }
 
 fn move(event: PointerEvent) {
-  held = @drag else return
+  motion = @pointers.move(event) else return
+  if @drag is some(held) { pull(held, event) } else { lens.follow(motion, event) }
+}
+
+fn pull(held: Drag, event: PointerEvent) {
   distance = lens.sight.under(event) - held.from
   wanted = held.grip.pull(Affine.from_frame(held.start), distance)
   studio.set_frame(held.id, held.grip.drag(held.start, distance))
   @drag = Drag { ..held, is_at_limit: held.grip != :body and wanted.to_frame() is none }
 }
 
-fn lift() {
-  if @drag.take() is none { studio.select(:nothing) }
+fn lift(event: PointerEvent) {
+  was_click = @pointers.lift(event)
+  if @drag.take() is none and was_click { studio.select(:nothing) }
 }
 
 live caption: Text = if @drag?.is_at_limit == true {
   "A station has to shrink what it's given, so its frame stops here."
-} else if studio.selection is :station(_) {
+} else if lens.is_close_up {
+  "Few tokens land this close up, so give the picture a moment to fill in."
+} else if studio.selection is :station(_) and settings.is_on(:frames) {
   "Drag the frame to move it, the round knob to turn it, or a square one to stretch it."
 } else {
   studio.pattern?.caption else "Drag a frame to move its station's part of the picture."
@@ -67,12 +81,20 @@ pub view Easel() {
       aria-hidden="true"
       on.pointerdown={press(event)}
       on.pointermove={move(event)}
-      on.pointerup={lift()}
-      on.pointercancel={lift()}
+      on.pointerup={lift(event)}
+      on.pointercancel={lift(event)}
+      on.wheel.prevent={lens.follow(gestures.wheel(event, always_zooms: true), event)}
     >
-      <Frames/>
+      // In a close-up the frames would cover everything, and leave nothing to pan by.
+      if settings.is_on(:frames) and not lens.is_close_up { <Frames/> }
     </svg>
     <p class="caption story">{@caption}</p>
+    <settings.Switches/>
+    <buttons.Buttons
+      can_zoom_in={lens.can_zoom_in}
+      can_zoom_out={lens.can_zoom_out}
+      on.zoom={if value == 0 { lens.reset() } else { lens.zoom(value) }}
+    />
   </div>
 }
 
