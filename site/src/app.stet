@@ -3,8 +3,10 @@ import extra/panes { Pane, Panes }
 import widgets/toasts
 import widgets/tooltips
 import ./inspector { Inspector }
+import ./keys
 import ./painting/easel { Easel }
 import ./stage
+import ./studio
 import ./toolbar { Toolbar }
 import ./traffic/board { Board }
 
@@ -20,8 +22,17 @@ task follow_window {
   }
 }
 
+fn begin_gesture() { studio.checkpoint() }
+
 view Page() {
-  <div class="app dark">
+  <div
+    class="app dark"
+    on.pointerdown={begin_gesture()}
+    on.keydown={
+      begin_gesture()
+      keys.press(event)
+    }
+  >
     <Toolbar/>
     if stage.has_gpu == false { <p class="alert danger">"This page needs WebGPU."</p> }
     <main>
@@ -35,6 +46,7 @@ view Page() {
         }
       </Panes>
     </main>
+    <keys.Help/>
     <toasts.ToastList/>
     <tooltips.Tooltips/>
   </div>

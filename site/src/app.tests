@@ -10,7 +10,7 @@ with test_tabs
 test "the first screen has a fern, beside the traffic that paints it" {
   set_time_limit(3m)
   tab = open_with_gpu()
-  look_after(tab, 4s)
+  look_after(tab, 200ms)
 
   // The leaflets are teal on the left and gold on the right, on dark paper.
   (left, right) = (paint_at(tab, -0.3, 0.42), paint_at(tab, 0.36, 0.55))
@@ -32,7 +32,7 @@ test "the first screen has a fern, beside the traffic that paints it" {
 test "bright beads stroll along a link" {
   set_time_limit(3m)
   tab = open_with_gpu()
-  look_after(tab, 8s)
+  look_after(tab, 2500ms)
 
   // This link's threads are orange, and only a bead is nearly white.
   arc = Chart(patterns.fern()).arc(Link { from: 1, to: 0 })
@@ -130,4 +130,30 @@ test "a loop is drawn by leaving a station and coming back, and a click draws no
   stroke(tab, "#board", [station, station + vec2(0, 35), station])
   expect tab.count(css(".weight")) == 7
   expect tab.texts(css(".forecast")) == ["Traffic will leave A and B for good."]
+}
+
+// The picture in a station is grainy, so this is the mean of several pixels.
+fn light_inside_first_station(tab: BrowserTab) -> Int {
+  center = triangle_chart().centers[0]
+  List.filled_by(10, k => brightness(traffic_at(tab, center + vec2(1.5, F32(k - 6))))).sum() / 10
+}
+
+test "in slow motion, one hop makes three copies of what was on the canvas" {
+  set_time_limit(3m)
+  tab = open_with_gpu()
+  wait(500ms)
+  tab.click("Slow motion")
+  tab.click("Triangle")
+
+  // Halfway through the hop, all the tokens are on the links.
+  look_after(tab, 1200ms)
+  expect light_inside_first_station(tab) < 50
+  expect brightness(paint_at(tab, 0.68, 0.708)) < 40
+
+  // The fern's gold leaflet is now in each frame, at half its size.
+  look_after(tab, 1300ms)
+  expect light_inside_first_station(tab) > 80
+  for (x, y) in [(0.18, -0.158), (0.68, 0.708), (-0.32, 0.708)] {
+    expect brightness(paint_at(tab, x, y)) > 80
+  }
 }

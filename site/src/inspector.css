@@ -16,10 +16,7 @@ label { gap: 0.35rem; }
 input[type="range"] { width: 14rem; }
 .weights { flex-basis: 100%; flex-wrap: wrap; gap: 0.25rem 0.6rem; }
 .weights input { width: 3rem; min-height: 0; height: 1.75rem; padding: 0 0 0 0.4rem; }
-
-input.hue { width: 9rem; height: 0.5rem; min-height: 0; border-radius: 1rem; appearance: none; background: linear-gradient(to right in oklch longer hue, oklch(0.76 0.16 0), oklch(0.76 0.16 0)); }
-input.hue::-webkit-slider-runnable-track { background: none; }
-input.hue::-webkit-slider-thumb { width: 1rem; height: 1rem; border-radius: 50%; appearance: none; background: white; }
+.hue input { --primary: oklch(0.76 0.16 var(--hue)); --primary-text: var(--primary); width: 9rem; }
 
 @media (max-width: 700px), (max-height: 560px) {
   .inspector { height: 6.25rem; padding: 0.125rem 0.25rem; font-size: 0.75rem; }

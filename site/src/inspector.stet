@@ -10,7 +10,8 @@ import ./words { name }
 pub view Inspector() {
   <section class="inspector" aria-label="Stations and links">
     <Census/>
-    <div class="controls">
+    // The arrow keys would move a frame too, if the page heard them.
+    <div class="controls" on.keydown={if event.key.starts_with("Arrow") { event.stop_propagation() }}>
       match studio.selection {
         :nothing => <Hints/>
         :link(link) => <LinkControls link={link}/>
@@ -98,15 +99,16 @@ view StationControls(id: StationId, station: Station) {
       </label>
     }
   </div>
-  <input
-    class="hue"
-    type="range"
-    aria-label="Color"
-    min="0"
-    max="359"
-    value={station.hue}
-    on.input={studio.set_station(id, Station { ..station, hue: value })}
-  />
+  <label class="hue" style.--hue={station.hue}>
+    "Color"
+    <input
+      type="range"
+      min="0"
+      max="359"
+      value={station.hue}
+      on.input={studio.set_station(id, Station { ..station, hue: value })}
+    />
+  </label>
   <button class="small" on.click={studio.remove_station(id)}>
     <Icon name={icons.trash_2}/>"Remove"
   </button>

@@ -18,8 +18,12 @@ pub table Pattern | title: Str  | caption: Str {
   migration       | "Migration" | "One link leads from the triangle to the dragon, and none back."
 }
 
-pub fn Pattern.network(self) -> Network {
-  match self {
+pub fn Pattern.network(self) -> Network { gallery[Int(self)] }
+
+const gallery = Pattern.all.map(build)
+
+fn build(pattern: Pattern) -> Network {
+  match pattern {
     :fern => fern()
     :triangle => triangle()
     :rosette => fitted(rosette())

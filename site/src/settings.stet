@@ -2,6 +2,7 @@
 
 pub table Switch | label: Str | tip: Str {
   frames | "Frames" | "Show the stations' frames"
+  slow_motion | "Slow motion" | "Watch all the tokens take one hop at a time"
 }
 
 var switched_on: List<Switch> = [:frames]

@@ -4,6 +4,7 @@ import gpu
 import math { tau }
 import ./painting/lens
 import ./rules/links { most_stations }
+import ./settings
 import ./studio
 import ./world { World }
 
@@ -46,15 +47,18 @@ task play {
 
     for order in studio.take_orders() {
       match order {
-        :start_over(network) => world.start_over(network)
+        :deal(network) => world.swarm.deal(network)
+        :slow_start => world.start_slowly()
         :evacuate(station, ways_out, rest) => world.swarm.evacuate(station, ways_out, rest)
       }
     }
 
+    world.aim(painting, studio.network, lens.sight)
+
     // A hidden tab gets no frames, so the gap is limited.
-    world.step(studio.network, F32(min(now - last_frame, 100.0) / 1000))
+    world.step(studio.network, F32(min(now - last_frame, 100.0) / 1000), settings.is_on(:slow_motion))
     last_frame = now
-    world.paint(painting, studio.network, lens.sight)
+    world.show_painting(painting)
     world.show_traffic(traffic, studio.network, F32(now / 1000 % tau))
     if now >= next_census {
       publish_census(world.swarm.census())

@@ -1,4 +1,6 @@
 // The bar along the top of the page.
+import icons { Icon }
+import ./keys
 import ./patterns { Pattern }
 import ./studio
 
@@ -10,11 +12,18 @@ pub view Toolbar() {
         <button
           class="ghost small"
           aria-pressed={studio.pattern == pattern}
-          on.click={studio.open(pattern)}
+          on.click={studio.open(pattern.network())}
         >
           {pattern.title}
         </button>
       }
     </div>
+    <Tool label="Undo" disabled={not studio.can_step_back} on.click={studio.step_back()}><Icon name={icons.undo_2}/></Tool>
+    <Tool label="Redo" disabled={not studio.can_step_forward} on.click={studio.step_forward()}><Icon name={icons.redo_2}/></Tool>
+    <Tool label="Help" on.click={keys.show_help()}><Icon name={icons.circle_question_mark}/></Tool>
   </header>
+}
+
+view Tool(label: Str, children: view(), ...button) {
+  <button class="ghost small icon" aria-label={label} data-tip={label} ...>children()</button>
 }

@@ -1,12 +1,16 @@
 // The painting builds up like a photograph. Each frame's stamps are blended into an average, so
 // the picture gets finer for as long as nothing changes.
 import graphics { Extent, Format, Sampler, Texture }
-import shading { Camera2d, transparent }
+import shading { transparent }
 import ../ink
+import ../rules/network { Network }
 import ../swarm { Swarm }
+import ../viewport { Viewport }
 
 // In each texture, a pixel has the sum of its stamps' colors, and their number as its alpha.
-pub type Film { pub readonly average: Texture, spare: Texture, fresh: Texture, rounds: Int = 0 }
+// `fresh` has this frame's `rounds` of stamps. The film has been aimed at the same `subject`, with
+// the same `sight`, for `still_frames`.
+pub type Film { pub readonly average: Texture, spare: Texture, fresh: Texture, rounds: Int = 0, subject: Network? = none, sight: Viewport = Viewport { reach: 1 }, still_frames: Int = 0 }
 
 pub fn Film.new(width: Extent, height: Extent) -> Film {
   Film {
@@ -21,17 +25,24 @@ fn blank(width: Extent, height: Extent, format: Format) -> Texture {
   graphics.create_texture_by_drawing(width, height, transparent, (edit _) => {}, format, sampler)
 }
 
-pub fn Film.fit(edit self, width: Extent, height: Extent) {
+pub fn Film.aim(edit self, width: Extent, height: Extent, subject: Network, sight: Viewport) {
   if (@fresh.width, @fresh.height) != (width, height) { self = Film(width, height) }
+  if @subject != subject or @sight != sight { @start_afresh() }
+  (@subject, @sight) = (subject, sight)
 }
 
+// Makes the old picture fade within a few frames.
+pub fn Film.start_afresh(edit self) { @still_frames = 0 }
+
 // A stroller was stamped when it set out, and would leave a blot if it were stamped every time.
-pub fn Film.stamp(edit self, swarm: Swarm, camera: Camera2d) {
+pub fn Film.stamp(edit self, swarm: Swarm, glide: F32 = 1) {
+  camera = @sight.camera(F32(@fresh.width), F32(@fresh.height))
   @fresh.redraw(if @rounds == 0 { transparent } else { none }, (edit pass) => {
     pass.camera = camera
     pass.draw_points(swarm.tokens, :sum, token => {
-      color = if token.is_strolling { transparent } else { ink.color_of(token.mark.tint).opaque() }
-      (token.mark.at, color)
+      mark = token.last_mark + (token.mark - token.last_mark) * glide
+      color = if token.is_strolling { transparent } else { ink.color_of(mark.tint).opaque() }
+      (mark.at, color)
     })
   })
 
@@ -40,8 +51,8 @@ pub fn Film.stamp(edit self, swarm: Swarm, camera: Camera2d) {
 
 // Blends in the fresh stamps. They count for less, the more frames the picture has been still for.
 // They still get over an equal share, so that marks made on the way to a new shape soon fade.
-pub fn Film.develop(edit self, still_frames: Int) {
-  share = max(3 / F32(still_frames + 4), 0.002)
+pub fn Film.develop(edit self) {
+  share = max(3 / F32(@still_frames + 4), 0.002)
   (average, fresh, rounds) = (@average, @fresh, F32(max(@rounds, 1)))
   @spare.redraw(transparent, (edit pass) => pass.fill_with_alpha(:replace, pixel => {
     (x, y) = (pixel.column(), pixel.row())
@@ -50,4 +61,5 @@ pub fn Film.develop(edit self, still_frames: Int) {
 
   swap(edit @average, edit @spare)
   @rounds = 0
+  @still_frames += 1
 }

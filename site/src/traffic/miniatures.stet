@@ -1,13 +1,14 @@
 // Each station's disc is a window on the marks that it has just made.
 import gpu
 import graphics { RenderPass }
-import shading { Vec2, smoothstep }
+import shading { Vec2, smoothstep, transparent }
 import ../affine { Affine }
 import ../ink
+import ../pace { Pace }
 import ../rules/links { StationId, most_stations }
 import ../rules/network { Network }
 import ../rules/reach
-import ../swarm { Swarm }
+import ../swarm { Mark, Swarm, Token }
 import ./chart { Chart }
 
 // `zoom` enlarges the station's frame to fill a disc of radius 1.
@@ -22,13 +23,20 @@ fn Miniature.new(network: Network, id: StationId) -> Miniature {
   }
 }
 
-pub fn draw(edit pass: RenderPass, chart: Chart, network: Network, swarm: Swarm, pixel_size: F32) {
+pub fn draw(edit pass: RenderPass, chart: Chart, network: Network, swarm: Swarm, pace: Pace, pixel_size: F32) {
   miniatures = gpu.Buffer.of(List.filled_by(most_stations, id => Miniature(network, id)))
   pass.draw_points(swarm.tokens, :add, token => {
-    miniature = miniatures.items()[token.trip.to]
-    offset = (token.mark.at - miniature.center) * miniature.zoom
+    (id, mark) = resting_place(token, pace) else return (Vec2.zero(), transparent)
+    miniature = miniatures.items()[id]
+    offset = (mark.at - miniature.center) * miniature.zoom
     alpha = miniature.brightness / (pixel_size * pixel_size) * smoothstep(1, 0.95, offset.length())
-    color = ink.color_of(token.mark.tint).with_alpha(alpha)
-    (chart.centers[token.trip.to] + offset * chart.radius, color)
+    (chart.centers[id] + offset * chart.radius, ink.color_of(mark.tint).with_alpha(alpha))
   })
+}
+
+// A gliding token is in neither station while it's on the link between them.
+fn resting_place(token: Token, pace: Pace) -> (StationId, Mark)? {
+  progress = pace.along_link(token.progress)
+  if pace.is_racing or token.trip.is_waiting or progress == 1 { return (token.trip.to, token.mark) }
+  if progress == 0 { (token.trip.from, token.last_mark) } else { none }
 }

@@ -2,6 +2,7 @@
 import gpu
 import graphics { Frame }
 import shading { Rgb, black, exp, ln, rgb, smoothstep }
+import ../pace { Pace }
 import ../rules/network { Network }
 import ../swarm { Swarm }
 import ../viewport { Viewport }
@@ -14,7 +15,7 @@ pub const whole_chart = Viewport { reach: 104 }
 
 const backdrop = rgb(0.006, 0.0085, 0.015)
 
-pub fn draw(take frame: Frame, network: Network, swarm: Swarm, time: F32) {
+pub fn draw(take frame: Frame, network: Network, swarm: Swarm, pace: Pace, time: F32) {
   chart = Chart(network)
   camera = whole_chart.camera(F32(frame.width), F32(frame.height))
   pixel_size = whole_chart.pixel_size(F32(frame.width), F32(frame.height))
@@ -23,8 +24,8 @@ pub fn draw(take frame: Frame, network: Network, swarm: Swarm, time: F32) {
   tokens = frame.render_to_persistent_texture(0, frame.width, frame.height, (edit pass, before) => {
     pass.camera = camera
     pass.fill(pixel => pixel.sample(before, pixel.uv).rgb() * 0.75)
-    streams.draw_on_links(edit pass, chart, network.links, swarm, time, pixel_size)
-    miniatures.draw(edit pass, chart, network, swarm, pixel_size)
+    streams.draw_on_links(edit pass, chart, network.links, swarm, pace, time, pixel_size)
+    miniatures.draw(edit pass, chart, network, swarm, pace, pixel_size)
   })
 
   frame.render_to_screen(black, (edit pass) => {

@@ -3,6 +3,7 @@ import gpu
 import graphics { RenderPass }
 import shading { Rgb, Rgba, Vec2, sin, smoothstep, sqrt, vec2, white }
 import ../ink
+import ../pace { Pace }
 import ../rules/links { Links, most_stations }
 import ../swarm { Swarm, Token, possible_strollers }
 import ./chart { Arc, Chart }
@@ -49,6 +50,7 @@ pub fn draw_on_links(
   chart: Chart,
   drawn: Links,
   swarm: Swarm,
+  pace: Pace,
   time: F32,
   pixel_size: F32,
 ) {
@@ -56,9 +58,10 @@ pub fn draw_on_links(
   brightness = 0.006 / (pixel_size * pixel_size)
   pass.draw_points(swarm.tokens, :add, token => {
     stream = stream_of(streams, token)
-    is_on_link = stream.spread > 0 and not token.trip.is_waiting
+    progress = pace.along_link(token.progress)
+    is_on_link = stream.spread > 0 and 0 < progress < 1 and not token.trip.is_waiting
     color = ink.color_of(token.last_mark.tint).with_alpha(if is_on_link { brightness } else { 0 })
-    (stream.place(token, token.progress, time), color)
+    (stream.place(token, progress, time), color)
   })
 }
 

@@ -1,0 +1,91 @@
+// The keyboard's shortcuts, and the help that lists them.
+import shading { Vec2, direction, vec2 }
+import widgets/dialog
+import widgets/shortcuts
+import ./affine { Affine }
+import ./settings
+import ./studio
+
+table Action  | keys: Str     | label: Str {
+  undo        | "mod+z"       | "Undo"
+  redo        | "mod+shift+z" | "Redo"
+  slow_motion | "s"           | "Slow motion"
+  frames      | "f"           | "Show or hide the frames"
+  delete      | "delete"      | "Cut the chosen link, or remove the chosen station"
+  left        | "left"        | "Move the chosen frame left"
+  right       | "right"       | "Move it right"
+  up          | "up"          | "Move it up"
+  down        | "down"        | "Move it down"
+  turn_left   | "["           | "Turn it left"
+  turn_right  | "]"           | "Turn it right"
+  shrink      | "-"           | "Make it smaller"
+  grow        | "="           | "Make it larger"
+  mirror      | "m"           | "Mirror it"
+  help        | "?"           | "Help"
+}
+
+const commands = Action.all.map(id => shortcuts.Command { id, label: id.label, keys: id.keys })
+
+var listener = shortcuts.Listener()
+var shows_help = false
+
+pub fn show_help() { @shows_help = true }
+
+pub fn press(event: KeyEvent) {
+  match @listener.press(event, commands) else return {
+    :undo => studio.step_back()
+    :redo => studio.step_forward()
+    :slow_motion => settings.flip(:slow_motion)
+    :frames => settings.flip(:frames)
+    :delete => delete_selection()
+    :left => shift(vec2(-0.02, 0))
+    :right => shift(vec2(0.02, 0))
+    :up => shift(vec2(0, -0.02))
+    :down => shift(vec2(0, 0.02))
+    :turn_left => turn(direction(-0.03))
+    :turn_right => turn(direction(0.03))
+    :shrink => turn(vec2(1 / 1.02, 0))
+    :grow => turn(vec2(1.02, 0))
+    :mirror => reshape(shape => Affine { ..shape, across: -shape.across })
+    :help => show_help()
+  }
+}
+
+fn delete_selection() {
+  match studio.selection {
+    :nothing => {}
+    :link(link) => studio.set_weight(link, 0)
+    :station(id) => studio.remove_station(id)
+  }
+}
+
+fn shift(distance: Vec2) {
+  reshape(shape => Affine { ..shape, center: shape.center + distance })
+}
+
+fn turn(by: Vec2) { reshape(shape => shape.turned(by)) }
+
+// Changes the chosen frame, unless it would no longer shrink.
+fn reshape(change: fn(Affine) -> Affine) {
+  :station(id) = studio.selection else return
+  frame = change(Affine.of_station(studio.network, id)).to_frame() else return
+  studio.set_frame(id, frame)
+}
+
+pub view Help() {
+  if not @shows_help { return }
+  <dialog.Dialog aria-label="Help" on.close={@shows_help = false}>
+    <h2>"How it works"</h2>
+    <p>
+      "Each of 100,000 tokens carries a position on the canvas. A station squeezes the whole canvas "
+      "into its frame, so a token that passes it lands inside that frame, and stamps a dot there. "
+      "The dot's color comes from the last few stations that the token passed."
+    </p>
+    <p>
+      "Links decide which station can follow which, and their weights decide how often. Most tokens "
+      "race, and blur into threads. The bright beads are the few that are strolling."
+    </p>
+    <button on.click={@shows_help = false}>"Close"</button>
+    <shortcuts.Sheet commands={commands}/>
+  </dialog.Dialog>
+}
