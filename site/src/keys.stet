@@ -9,6 +9,7 @@ import ./studio
 table Action  | keys: Str     | label: Str {
   undo        | "mod+z"       | "Undo"
   redo        | "mod+shift+z" | "Redo"
+  surprise | "n" | "Make up a new pattern"
   slow_motion | "s"           | "Slow motion"
   frames      | "f"           | "Show or hide the frames"
   delete      | "delete"      | "Cut the chosen link, or remove the chosen station"
@@ -35,6 +36,7 @@ pub fn press(event: KeyEvent) {
   match @listener.press(event, commands) else return {
     :undo => studio.step_back()
     :redo => studio.step_forward()
+    :surprise => studio.open_surprise()
     :slow_motion => settings.flip(:slow_motion)
     :frames => settings.flip(:frames)
     :delete => delete_selection()

@@ -61,7 +61,7 @@ fn fern_parts(root: Vec2, stalk: F32) -> List<Part> {
 }
 
 // A copy of a plant that sprouts from its stalk, at this height above the root.
-fn shoot(across: Vec2, down: Vec2, root: Vec2, height: F32) -> Affine {
+pub fn shoot(across: Vec2, down: Vec2, root: Vec2, height: F32) -> Affine {
   Affine { center: root, across, down }.pinned(root, root - vec2(0, height))
 }
 

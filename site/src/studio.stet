@@ -7,6 +7,7 @@ import ./patterns { Pattern }
 import ./rules/frame { Frame }
 import ./rules/links { Link, Links, StationId, Weight }
 import ./rules/network { Network, Station }
+import ./surprise
 import ./words
 
 pub type Selection = nothing | station(StationId) | link(Link)
@@ -30,6 +31,8 @@ pub fn open(chosen: Network) {
   @orders = [:deal(chosen), :slow_start]
   lens.reset()
 }
+
+pub fn open_surprise() { open(surprise.invent(Random.below(1 << 32))) }
 
 // ## Links
 

@@ -8,6 +8,7 @@ pub view Toolbar() {
   <header>
     <h1>"Hops That Draw Ferns"</h1>
     <div class="patterns" role="group" aria-label="Patterns">
+      <button class="primary small" on.click={studio.open_surprise()}><Icon name={icons.dices}/>"Surprise"</button>
       for pattern in Pattern.all {
         <button
           class="ghost small"
