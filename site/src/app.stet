@@ -8,6 +8,7 @@ import ./painting/easel { Easel }
 import ./stage
 import ./studio
 import ./toolbar { Toolbar }
+import ./tour
 import ./traffic/board { Board }
 
 const halves = [Pane { label: "Traffic", least: 160 }, Pane { label: "Painting", least: 160 }]
@@ -22,12 +23,15 @@ task follow_window {
   }
 }
 
-fn begin_gesture() { studio.checkpoint() }
+fn begin_gesture() {
+  tour.stop()
+  studio.checkpoint()
+}
 
 view Page() {
   <div
     class="app dark"
-    on.pointerdown={begin_gesture()}
+    on.pointerdown={begin_gesture()} on.wheel={tour.stop()}
     on.keydown={
       begin_gesture()
       keys.press(event)

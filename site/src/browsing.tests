@@ -3,13 +3,14 @@
 import shading { Vec2 }
 import test_tabs { BrowserTab, TestColor, css, open_blank_tab, wait }
 
-pub fn open_with_gpu(address: Str = "/") -> BrowserTab {
+pub fn open_with_gpu(is_touring: Bool = false) -> BrowserTab {
   tab = open_blank_tab()
   tab.add_gpu()
   tab.resize(900, 600)
   tab.set_frame_rate(10)
   tab.set_gpu_drawing(false)
-  tab.visit(address)
+  tab.visit("/")
+  if not is_touring { tab.click("Tour") }
   tab
 }
 

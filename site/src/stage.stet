@@ -2,6 +2,7 @@
 import browser
 import gpu
 import math { tau }
+import ./breeze { Breeze }
 import ./painting/lens
 import ./rules/links { most_stations }
 import ./settings
@@ -17,6 +18,9 @@ pub var census = List.filled(most_stations, 0)
 
 var traffic_canvas: HTMLCanvasElement? = none
 var painting_canvas: HTMLCanvasElement? = none
+
+// A close-up needs a long exposure, which any sway would blur.
+live is_breezy = (settings.is_on(:breeze) or settings.is_on(:tour)) and not lens.is_close_up
 
 pub fn show_traffic_on(canvas: HTMLCanvasElement) { @traffic_canvas = canvas }
 
@@ -40,30 +44,35 @@ task play {
     and @traffic_canvas is some(traffic)
     and @painting_canvas is some(painting)
 
-  var world = World(studio.network)
+  var world = World(studio.network), breeze = Breeze()
   var last_frame = await Window.next_frame(), next_census = 0.0
   loop {
     now = await Window.next_frame()
 
-    for order in studio.take_orders() {
-      match order {
-        :deal(network) => world.swarm.deal(network)
-        :slow_start => world.start_slowly()
-        :evacuate(station, ways_out, rest) => world.swarm.evacuate(station, ways_out, rest)
-      }
-    }
-
-    world.aim(painting, studio.network, lens.sight)
 
     // A hidden tab gets no frames, so the gap is limited.
-    world.step(studio.network, F32(min(now - last_frame, 100.0) / 1000), settings.is_on(:slow_motion))
+    seconds = F32(min(now - last_frame, 100.0) / 1000)
     last_frame = now
+    breeze.advance(seconds, @is_breezy)
+    swayed = breeze.sway(studio.network)
+
+    for order in studio.take_orders() { carry_out(edit world, order) }
+    world.aim(painting, swayed, lens.sight)
+    world.step(swayed, seconds, settings.is_on(:slow_motion))
     world.show_painting(painting)
-    world.show_traffic(traffic, studio.network, F32(now / 1000 % tau))
+    world.show_traffic(traffic, swayed, F32(now / 1000 % tau))
     if now >= next_census {
       publish_census(world.swarm.census())
       next_census = now + census_milliseconds
     }
+  }
+}
+
+fn carry_out(edit world: World, order: studio.Order) {
+  match order {
+    :deal(network) => world.swarm.deal(network)
+    :slow_start => world.start_slowly()
+    :evacuate(station, ways_out, rest) => world.swarm.evacuate(station, ways_out, rest)
   }
 }
 

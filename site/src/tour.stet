@@ -1,0 +1,31 @@
+// Until it's touched, the page shows each pattern in turn, and then makes up more.
+import ./patterns { Pattern }
+import ./rules/links { Link }
+import ./settings
+import ./stage
+import ./studio
+
+const stay = 14s
+
+pub fn stop() { settings.turn_off(:tour) }
+
+task keep_still_if_asked {
+  if Window.matches_media("(prefers-reduced-motion: reduce)") { stop() }
+}
+
+task show_patterns {
+  run while settings.is_on(:tour) and stage.has_gpu == true
+
+  loop {
+    await sleep(stay)
+    next = next_pattern()
+    if studio.pattern == :triangle {
+      studio.set_weight(Link { from: 0, to: 1 }, 0)
+      await sleep(stay / 2)
+    }
+
+    if next is some(pattern) { studio.open(pattern.network()) } else { studio.open_surprise() }
+  }
+}
+
+fn next_pattern() -> Pattern? { Pattern.all.get(Int(try studio.pattern) + 1) }
