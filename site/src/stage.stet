@@ -2,6 +2,7 @@
 import browser
 import gpu
 import math { tau }
+import widgets/toasts
 import ./breeze { Breeze }
 import ./painting/lens
 import ./rules/links { most_stations }
@@ -25,6 +26,17 @@ live is_breezy = (settings.is_on(:breeze) or settings.is_on(:tour)) and not lens
 pub fn show_traffic_on(canvas: HTMLCanvasElement) { @traffic_canvas = canvas }
 
 pub fn paint_on(canvas: HTMLCanvasElement) { @painting_canvas = canvas }
+
+pub action save_picture() {
+  skip if running
+
+  canvas = @painting_canvas else return
+  if await canvas.blob("image/png") is some(picture) {
+    Files.download(File([picture], "hops.png"))
+  } else {
+    toasts.show("This browser wouldn't save the picture.", kind: :error)
+  }
+}
 
 // A browser may take its GPU away, as after a long sleep, and then have none for a while.
 task find_gpu {

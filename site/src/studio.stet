@@ -32,6 +32,12 @@ pub fn open(chosen: Network) {
   lens.reset()
 }
 
+// Opens a network with nothing before it to undo.
+pub fn begin_with(first: Network) {
+  (@network, @at_checkpoint) = (first, first)
+  @orders = [:deal(first)]
+}
+
 pub fn open_surprise() { open(surprise.invent(Random.below(1 << 32))) }
 
 // ## Links

@@ -2,6 +2,8 @@
 import icons { Icon }
 import ./keys
 import ./patterns { Pattern }
+import ./sharing
+import ./stage
 import ./studio
 
 pub view Toolbar() {
@@ -21,6 +23,8 @@ pub view Toolbar() {
     </div>
     <Tool label="Undo" disabled={not studio.can_step_back} on.click={studio.step_back()}><Icon name={icons.undo_2}/></Tool>
     <Tool label="Redo" disabled={not studio.can_step_forward} on.click={studio.step_forward()}><Icon name={icons.redo_2}/></Tool>
+    <Tool label="Copy this pattern's address" on.click={sharing.copy_address()}><Icon name={icons.share_2}/></Tool>
+    <Tool label="Save the picture" disabled={stage.has_gpu != true} on.click={stage.save_picture()}><Icon name={icons.download}/></Tool>
     <Tool label="Help" on.click={keys.show_help()}><Icon name={icons.circle_question_mark}/></Tool>
   </header>
 }

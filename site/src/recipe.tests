@@ -1,0 +1,21 @@
+import ./surprise
+
+test "a network comes back as it was, even with an empty slot" (seed: u32) {
+  set_time_limit(1m)
+  var network = surprise.invent(seed)
+  expect parse(write(network)) == network
+  expect network.remove(0) is not none
+  expect parse(write(network)) == network
+}
+
+test "text that breaks a rule is refused" {
+  good = "0.0.5000.0.0.5000.90.1.0.0.0.0.0.0.0"
+  expect parse(good) is not none
+  expect parse(good.replace("5000", "10000")) is none
+  expect parse(good.replace(".90.", ".360.")) is none
+  expect parse(good.replace(".1.", ".-1.")) is none
+  expect parse(good.replace(".1.", ".x.")) is none
+  expect parse("{good}.0") is none
+  expect parse("________{good}") is none
+  expect parse("") is none
+}

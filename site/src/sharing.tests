@@ -1,0 +1,35 @@
+import test_tabs { css, open_tab, wait }
+import ./browsing { look_after, open_with_gpu }
+
+with test_tabs
+
+test "a changed network outlasts a reload, and its address can be copied" {
+  set_time_limit(1m)
+  tab = open_tab("/")
+  tab.click("Station B")
+  tab.click("Remove")
+  wait(1s)
+  tab.reload()
+  expect tab.texts(css(".name")) == ["A", "C", "D"]
+  expect tab.is_disabled("Undo") and not tab.is_checked("Tour")
+  tab.click("Copy this pattern's address")
+  expect (tab.copied() else "").ends_with(tab.address())
+}
+
+test "an address whose station grows is refused" {
+  tab = open_tab("/?network=0.0.12000.0.0.5000.90.1.0.0.0.0.0.0.0")
+  expect tab.is_visible("The network in this address couldn't be read.")
+  expect tab.count(css(".name")) == 4
+}
+
+test "the painting can be saved as a picture" {
+  set_time_limit(3m)
+  tab = open_with_gpu()
+  look_after(tab, 200ms)
+  tab.click("Save the picture")
+  wait(300ms)
+  [file] = tab.downloads() else panic("there should be one download")
+
+  // A blank picture would be only a few kilobytes.
+  expect file.name == "hops.png" and file.body[1..4] == "PNG".bytes and file.body.size > 40_000
+}
