@@ -31,7 +31,8 @@ fn begin_gesture() {
 view Page() {
   <div
     class="app dark"
-    on.pointerdown={begin_gesture()} on.wheel={tour.stop()}
+    on.pointerdown={begin_gesture()}
+    on.wheel={tour.stop()}
     on.keydown={
       begin_gesture()
       keys.press(event)

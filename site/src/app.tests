@@ -157,3 +157,13 @@ test "in slow motion, one hop makes three copies of what was on the canvas" {
     expect brightness(paint_at(tab, x, y)) > 80
   }
 }
+
+test "on a phone, the traffic is above the painting, and the controls don't overlap" {
+  set_time_limit(1m)
+  tab = open_tab("/")
+  tab.resize(390, 800)
+  (traffic, painting) = (tab.bounding_box(css("#traffic")), tab.bounding_box(css("#painting")))
+  expect traffic.y + traffic.height < painting.y and painting.width == 390
+  expect not tab.bounding_box(css(".switches")).overlaps(tab.bounding_box("Zoom in"))
+  expect not tab.overflows_horizontally(css("html"))
+}

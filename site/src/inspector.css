@@ -16,9 +16,11 @@ label { gap: 0.35rem; }
 input[type="range"] { width: 14rem; }
 .weights { flex-basis: 100%; flex-wrap: wrap; gap: 0.25rem 0.6rem; }
 .weights input { width: 3rem; min-height: 0; height: 1.75rem; padding: 0 0 0 0.4rem; }
-.hue input { --primary: oklch(0.76 0.16 var(--hue)); --primary-text: var(--primary); width: 9rem; }
+.hue input { width: 9rem; }
+.hue::after { content: ""; width: 1rem; height: 1rem; border-radius: 0.25rem; background: oklch(0.76 0.17 var(--hue)); }
 
 @media (max-width: 700px), (max-height: 560px) {
   .inspector { height: 6.25rem; padding: 0.125rem 0.25rem; font-size: 0.75rem; }
+  .total { display: none; }
   .controls { padding-top: 0.125rem; }
 }

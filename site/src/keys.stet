@@ -9,7 +9,7 @@ import ./studio
 table Action  | keys: Str     | label: Str {
   undo        | "mod+z"       | "Undo"
   redo        | "mod+shift+z" | "Redo"
-  surprise | "n" | "Make up a new pattern"
+  surprise    | "n"           | "Make up a new pattern"
   slow_motion | "s"           | "Slow motion"
   frames      | "f"           | "Show or hide the frames"
   delete      | "delete"      | "Cut the chosen link, or remove the chosen station"
@@ -78,6 +78,7 @@ pub view Help() {
   if not @shows_help { return }
   <dialog.Dialog aria-label="Help" on.close={@shows_help = false}>
     <h2>"How it works"</h2>
+    <p>"The routes that you allow decide which fractal is painted."</p>
     <p>
       "Each of 100,000 tokens carries a position on the canvas. A station squeezes the whole canvas "
       "into its frame, so a token that passes it lands inside that frame, and stamps a dot there. "
@@ -87,7 +88,7 @@ pub view Help() {
       "Links decide which station can follow which, and their weights decide how often. Most tokens "
       "race, and blur into threads. The bright beads are the few that are strolling."
     </p>
-    <button on.click={@shows_help = false}>"Close"</button>
-    <shortcuts.Sheet commands={commands}/>
+    <details><summary>"Keys"</summary><shortcuts.Sheet commands={commands}/></details>
+    <footer><button on.click={@shows_help = false}>"Close"</button></footer>
   </dialog.Dialog>
 }

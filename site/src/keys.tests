@@ -42,6 +42,7 @@ test "keys move the chosen frame, but leave a slider its arrows" {
 test "the help explains the world, and lists the keys" {
   tab = open_tab("/")
   tab.click("Help")
+  tab.click("Keys")
   expect tab.is_visible("How it works") and tab.is_visible("Mirror it")
   tab.click("Close")
   expect not tab.is_visible("How it works")
