@@ -167,3 +167,19 @@ test "on a phone, the traffic is above the painting, and the controls don't over
   expect not tab.bounding_box(css(".switches")).overlaps(tab.bounding_box("Zoom in"))
   expect not tab.overflows_horizontally(css("html"))
 }
+
+test "after the GPU is lost, the same network is painted by all the tokens" {
+  set_time_limit(3m)
+  tab = open_with_gpu()
+  tab.click("Triangle")
+  wait(500ms)
+  tab.lose_gpu(missing_for: 1s)
+  tab.click("Station A")
+  tab.click("Remove")
+  look_after(tab, 4s)
+  expect tab.is_visible("100,000 tokens")
+
+  // Two stations paint only the line between their corners.
+  expect brightness(paint_at(tab, 0.3, 0.866)) > 80
+  expect brightness(paint_at(tab, 0.12, -0.653)) < 30
+}

@@ -56,11 +56,12 @@ task play {
     and @traffic_canvas is some(traffic)
     and @painting_canvas is some(painting)
 
+  // A new world starts from the network as it is, so any earlier orders are out of date.
+  _ = studio.take_orders()
   var world = World(studio.network), breeze = Breeze()
   var last_frame = await Window.next_frame(), next_census = 0.0
   loop {
     now = await Window.next_frame()
-
 
     // A hidden tab gets no frames, so the gap is limited.
     seconds = F32(min(now - last_frame, 100.0) / 1000)

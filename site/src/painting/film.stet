@@ -1,7 +1,7 @@
 // The painting builds up like a photograph. Each frame's stamps are blended into an average, so
 // the picture gets finer for as long as nothing changes.
 import graphics { Extent, Format, Sampler, Texture }
-import shading { transparent }
+import shading { Rgba, gray, transparent }
 import ../ink
 import ../rules/network { Network }
 import ../swarm { Swarm }
@@ -56,10 +56,13 @@ pub fn Film.develop(edit self) {
   (average, fresh, rounds) = (@average, @fresh, F32(max(@rounds, 1)))
   @spare.redraw(transparent, (edit pass) => pass.fill_with_alpha(:replace, pixel => {
     (x, y) = (pixel.column(), pixel.row())
-    average.load(x, y).mix(fresh.load(x, y) / rounds, share)
+    average.load(x, y).mix(finite(fresh.load(x, y)) / rounds, share)
   }))
 
   swap(edit @average, edit @spare)
   @rounds = 0
   @still_frames += 1
 }
+
+// If every token stamps the same pixel, a 16-bit float may overflow, and infinity would never fade.
+fn finite(stamps: Rgba) -> Rgba { stamps.rgb().min(gray(60_000)).with_alpha(min(stamps.a, 60_000)) }
