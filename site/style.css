@@ -11,6 +11,21 @@ html, body { margin: 0; height: 100%; overflow: hidden; background: #080c12; }
 .picture > canvas, .picture > svg { position: absolute; inset: 0; width: 100%; height: 100%; }
 .picture > svg { touch-action: none; user-select: none; -webkit-user-select: none; }
 .picture text { text-anchor: middle; dominant-baseline: central; }
-.caption { position: absolute; inset: 0.6rem 1rem auto; margin: 0; font-size: 0.875rem; text-align: center; color: #a9b4c4; text-shadow: 0 0 6px black; pointer-events: none; }
+.caption {
+  position: absolute;
+  inset: 0.6rem 1rem auto;
+  width: fit-content;
+  margin: 0 auto;
+  padding: 0.1rem 0.6rem;
+  border-radius: var(--radius);
+  font-size: 0.875rem;
+  text-align: center;
+  color: #a9b4c4;
+  background: #080c12c0;
+  pointer-events: none;
+}
+.caption:empty { padding: 0; }
 .traffic { display: grid; grid-template: minmax(0, 1fr) auto / minmax(0, 1fr); height: 100%; }
-@media (max-width: 700px) { .caption { inset: 0.25rem 0.5rem auto; font-size: 0.75rem; line-height: 1.2; } }
+@media (max-width: 700px) {
+  .caption { inset: 0.25rem 0.5rem auto; font-size: 0.75rem; line-height: 1.2; }
+}

@@ -6,7 +6,13 @@ svg:hover .frame:hover, svg .frame.selected { opacity: 1; }
 
 /* Clear strokes make thin frames and small knobs easy to pick up. */
 .margin { fill: transparent; stroke: transparent; stroke-width: 6; stroke-linejoin: round; }
-.knob { fill: white; stroke: transparent; stroke-width: 5; cursor: grab; filter: drop-shadow(0 0 0.6px black); }
+.knob {
+  fill: white;
+  stroke: transparent;
+  stroke-width: 5;
+  cursor: grab;
+  filter: drop-shadow(0 0 0.6px black);
+}
 @media (pointer: coarse) { .knob { stroke-width: 14; } }
 
 .edge { fill: none; stroke: currentColor; stroke-width: 0.35; }

@@ -10,7 +10,15 @@ line.cutting { stroke: #ff7a7a; stroke-width: 0.5; stroke-dasharray: none; }
 
 .name { font: italic 500 9px Georgia, serif; fill: #e9eef6; }
 .name.dimmed { fill: #5d6675; }
-.weight { font-size: 3.8px; font-weight: 600; fill: #d5dce8; stroke: #11161f; stroke-width: 1.6; stroke-linejoin: round; paint-order: stroke; }
+.weight {
+  font-size: 3.8px;
+  font-weight: 600;
+  fill: #d5dce8;
+  stroke: #11161f;
+  stroke-width: 1.6;
+  stroke-linejoin: round;
+  paint-order: stroke;
+}
 .forecast { inset-block: auto 0.4rem; color: #f2c879; }
 
 @media (max-width: 700px) { .weight { font-size: 6.5px; } }
