@@ -11,7 +11,10 @@ pub view Inspector() {
   <section class="inspector" aria-label="Stations and links">
     <Census/>
     // The arrow keys would move a frame too, if the page heard them.
-    <div class="controls" on.keydown={if event.key.starts_with("Arrow") { event.stop_propagation() }}>
+    <div
+      class="controls"
+      on.keydown={if event.key.starts_with("Arrow") { event.stop_propagation() }}
+    >
       match studio.selection {
         :nothing => <Hints/>
         :link(link) => <LinkControls link={link}/>

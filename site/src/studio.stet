@@ -13,7 +13,10 @@ import ./words
 pub type Selection = nothing | station(StationId) | link(Link)
 
 // What a change asks of the tokens, besides following the new links.
-pub type Order = deal(Network) | slow_start | evacuate(station: StationId, ways_out: Links, rest: Network)
+pub type Order =
+  | deal(Network)
+  | slow_start
+  | evacuate(station: StationId, ways_out: Links, rest: Network)
 
 pub var network = Pattern.fern.network()
 pub var selection = Selection.nothing
@@ -79,7 +82,9 @@ pub fn remove_station(id: StationId) {
     @orders.push(:evacuate(id, ways_out, @network))
     @selection = :nothing
   } else {
-    toasts.show("First draw a link from {words.name(id)} to another station, for its tokens to leave by.")
+    toasts.show(
+      "First draw a link from {words.name(id)} to another station, for its tokens to leave by."
+    )
   }
 }
 

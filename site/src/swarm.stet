@@ -84,7 +84,9 @@ pub fn Swarm.stroll(edit self, drawn: Links, seconds: F32) {
   })
 }
 
-pub fn Swarm.end_strolls(edit self) { @tokens.each((_, edit token) => { token.is_strolling = false }) }
+pub fn Swarm.end_strolls(edit self) {
+  @tokens.each((_, edit token) => { token.is_strolling = false })
+}
 
 // Sends on the tokens of a station that has just been removed.
 pub fn Swarm.evacuate(edit self, station: StationId, ways_out: Links, network: Network) {

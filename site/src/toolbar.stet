@@ -10,7 +10,9 @@ pub view Toolbar() {
   <header>
     <h1>"Hops That Draw Ferns"</h1>
     <div class="patterns" role="group" aria-label="Patterns">
-      <button class="primary small" on.click={studio.open_surprise()}><Icon name={icons.dices}/>"Surprise"</button>
+      <button class="primary small" on.click={studio.open_surprise()}>
+        <Icon name={icons.dices}/>"Surprise"
+      </button>
       for pattern in Pattern.all {
         <button
           class="ghost small"
@@ -21,10 +23,18 @@ pub view Toolbar() {
         </button>
       }
     </div>
-    <Tool label="Undo" disabled={not studio.can_step_back} on.click={studio.step_back()}><Icon name={icons.undo_2}/></Tool>
-    <Tool label="Redo" disabled={not studio.can_step_forward} on.click={studio.step_forward()}><Icon name={icons.redo_2}/></Tool>
-    <Tool label="Copy this pattern's address" on.click={sharing.copy_address()}><Icon name={icons.share_2}/></Tool>
-    <Tool label="Save the picture" disabled={stage.has_gpu != true} on.click={stage.save_picture()}><Icon name={icons.download}/></Tool>
+    <Tool label="Undo" disabled={not studio.can_step_back} on.click={studio.step_back()}>
+      <Icon name={icons.undo_2}/>
+    </Tool>
+    <Tool label="Redo" disabled={not studio.can_step_forward} on.click={studio.step_forward()}>
+      <Icon name={icons.redo_2}/>
+    </Tool>
+    <Tool label="Copy this pattern's address" on.click={sharing.copy_address()}>
+      <Icon name={icons.share_2}/>
+    </Tool>
+    <Tool label="Save the picture" disabled={stage.has_gpu != true} on.click={stage.save_picture()}>
+      <Icon name={icons.download}/>
+    </Tool>
     <Tool label="Help" on.click={keys.show_help()}><Icon name={icons.circle_question_mark}/></Tool>
   </header>
 }

@@ -10,7 +10,15 @@ import ../viewport { Viewport }
 // In each texture, a pixel has the sum of its stamps' colors, and their number as its alpha.
 // `fresh` has this frame's `rounds` of stamps. The film has been aimed at the same `subject`, with
 // the same `sight`, for `still_frames`.
-pub type Film { pub readonly average: Texture, spare: Texture, fresh: Texture, rounds: Int = 0, subject: Network? = none, sight: Viewport = Viewport { reach: 1 }, still_frames: Int = 0 }
+pub type Film {
+  pub readonly average: Texture,
+  spare: Texture,
+  fresh: Texture,
+  rounds: Int = 0,
+  subject: Network? = none,
+  sight: Viewport = Viewport { reach: 1 },
+  still_frames: Int = 0,
+}
 
 pub fn Film.new(width: Extent, height: Extent) -> Film {
   Film {
@@ -65,4 +73,6 @@ pub fn Film.develop(edit self) {
 }
 
 // If every token stamps the same pixel, a 16-bit float may overflow, and infinity would never fade.
-fn finite(stamps: Rgba) -> Rgba { stamps.rgb().min(gray(60_000)).with_alpha(min(stamps.a, 60_000)) }
+fn finite(stamps: Rgba) -> Rgba {
+  stamps.rgb().min(gray(60_000)).with_alpha(min(stamps.a, 60_000))
+}

@@ -1,6 +1,6 @@
 // Which part of the canvas the painting shows.
-import extra/gestures { Motion }
 import shading { clamp, vec2 }
+import extra/gestures { Motion }
 import ../viewport { Viewport }
 
 const whole_canvas = Viewport { reach: 1.15 }
@@ -17,7 +17,9 @@ pub live is_close_up = @sight.reach < whole_canvas.reach / 1.9
 
 pub fn reset() { @sight = whole_canvas }
 
-pub fn zoom(scale: F64) { @sight.reach = clamp(@sight.reach / F32(scale), least_reach, most_reach) }
+pub fn zoom(scale: F64) {
+  @sight.reach = clamp(@sight.reach / F32(scale), least_reach, most_reach)
+}
 
 // Pans and zooms, so that what was under the gesture stays under it.
 pub fn follow(motion: Motion, event: PointerEvent) {

@@ -53,9 +53,10 @@ proof fn room_covers_lean(p: Int, q: Int, lean: Int, x: Int, y: Int) {
   require p >= 0 and q >= 0 and p * q >= lean * lean
   claim p * x * x + q * y * y >= 2 * lean * x * y
 
-  // Multiplying the difference by p completes a square.
   difference = p * x * x + q * y * y - 2 * lean * x * y
   (root, spare) = (p * x - lean * y, p * q - lean * lean)
+
+  // Multiplying the difference by p completes a square.
   prove p * difference == root * root + spare * (y * y)
   if p == 0 { prove lean == 0 } else { factor_of_squares(p, difference, root, spare, y) }
 }

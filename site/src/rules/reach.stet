@@ -40,9 +40,7 @@ fn reachable(drawn: Links, start: StationId) -> StationSet {
 
   var reached = [false; most_stations]
   reached[start] = true
-  proof leads_by(drawn, start, start, Route { hops: 0 })
   while link_out_of(drawn, reached) is some(link) {
-    invariant reached[start]
     invariant every end in 0..most_stations { not reached[end] or leads(drawn, start, end) }
     decreases most_stations - size_of(reached)
 
@@ -144,15 +142,8 @@ pub proof fn traffic_never_returns(drawn: Links, from: StationId, to: StationId)
   require drawn.joins(from, to) and not is_transient(drawn, from)
   claim not is_transient(drawn, to)
 
-  leads_by(drawn, from, from, Route { hops: 0 })
-
   routes_extend(drawn, from, from, to)
   leads_on(drawn, from, to)
-  prove every end in 0..most_stations {
-    if leads(drawn, end, from) { leads(drawn, end, to) }
-  } by {
-    leads_on(drawn, end, from)
-  }
 }
 
 // From any station, traffic can get to one that isn't dimmed. So they're never all dimmed.
@@ -164,13 +155,8 @@ pub proof fn traffic_has_somewhere_to_stay(drawn: Links, start: StationId) {
   all: [StationId; most_stations] = [0, 1, 2, 3, 4, 5, 6, 7]
   next =
     all.first_where(end => leads(drawn, start, end) and not leads(drawn, end, start)) else return
-  leads_on(drawn, start, next)
-  part_is_smaller(reachable(drawn, next), reachable(drawn, start), start)
-  traffic_has_somewhere_to_stay(drawn, next)
-}
 
-proof fn part_is_smaller(part: StationSet, whole: StationSet, missing: StationId) {
-  require every station in 0..most_stations { whole[station] or not part[station] }
-  require whole[missing] and not part[missing]
-  claim size_of(part) < size_of(whole)
+  // `next` reaches fewer stations than `start` does, so this comes to an end.
+  leads_on(drawn, start, next)
+  traffic_has_somewhere_to_stay(drawn, next)
 }

@@ -23,7 +23,14 @@ fn Miniature.new(network: Network, id: StationId) -> Miniature {
   }
 }
 
-pub fn draw(edit pass: RenderPass, chart: Chart, network: Network, swarm: Swarm, pace: Pace, pixel_size: F32) {
+pub fn draw(
+  edit pass: RenderPass,
+  chart: Chart,
+  network: Network,
+  swarm: Swarm,
+  pace: Pace,
+  pixel_size: F32,
+) {
   miniatures = gpu.Buffer.of(List.filled_by(most_stations, id => Miniature(network, id)))
   pass.draw_points(swarm.tokens, :add, token => {
     (id, mark) = resting_place(token, pace) else return (Vec2.zero(), transparent)
