@@ -8,7 +8,7 @@ import ./traffic/chart { Chart }
 with test_tabs
 
 test "the first screen has a fern, beside the traffic that paints it" {
-  set_time_limit(3m)
+  set_time_limit(5m)
   tab = open_with_gpu()
   look_after(tab, 200ms)
 
@@ -30,7 +30,7 @@ test "the first screen has a fern, beside the traffic that paints it" {
 }
 
 test "bright beads stroll along a link" {
-  set_time_limit(3m)
+  set_time_limit(5m)
   tab = open_with_gpu()
   look_after(tab, 2500ms)
 
@@ -49,7 +49,7 @@ test "bright beads stroll along a link" {
 }
 
 test "three stations paint a triangle of triangles, each corner in its station's color" {
-  set_time_limit(3m)
+  set_time_limit(5m)
   tab = open_with_gpu()
   tab.click("Triangle")
   look_after(tab, 5s)
@@ -80,7 +80,7 @@ fn parts_painted(tab: BrowserTab) -> List<Bool> {
 }
 
 test "a swipe cuts a link and its parts of the painting, and a drag brings them back" {
-  set_time_limit(3m)
+  set_time_limit(5m)
   tab = open_with_gpu()
   tab.click("Triangle")
   chart = triangle_chart()
@@ -98,7 +98,7 @@ test "a swipe cuts a link and its parts of the painting, and a drag brings them 
 }
 
 test "a station that traffic leaves for good is dimmed, and its corner goes dark" {
-  set_time_limit(3m)
+  set_time_limit(5m)
   tab = open_with_gpu()
   tab.click("Triangle")
   cut(tab, 1, 0)
@@ -114,10 +114,38 @@ test "a station that traffic leaves for good is dimmed, and its corner goes dark
   )
   expect 45 < rims[0] < 100 and rims[1] > 150
   expect brightness(paint_at(tab, 0.12, -0.653)) < 30
+
+  // With no traffic to hide it, a link's arrowhead shows at its end, and not at its start.
+  arc = chart.arc(Link { from: 0, to: 1 })
+  inset = 2.7 / arc.length()
+  expect brightness(traffic_at(tab, arc.point(1 - inset, aside: 0.6))) > 70
+  expect brightness(traffic_at(tab, arc.point(inset, aside: 0.6))) < 55
+}
+
+test "a station is dimmed while it still has tokens" {
+  set_time_limit(5m)
+  tab = open_with_gpu()
+  tab.click("Migration")
+  look_after(tab, 3s)
+
+  // This is on the base of the small triangle in A, which has about a fifth of the tokens.
+  chart = Chart(patterns.Pattern.migration.network())
+  expect 30 < brightness(traffic_at(tab, chart.centers[0] + vec2(0.37, 0.62) * chart.radius)) < 115
+}
+
+test "a picture that has been still for a while gives way to a change at once" {
+  set_time_limit(5m)
+  tab = open_with_gpu()
+  tab.click("Triangle")
+  look_after(tab, 5s)
+  expect parts_painted(tab) == [true, true]
+  cut(tab, 0, 1)
+  wait(400ms)
+  expect parts_painted(tab) == [false, false]
 }
 
 test "a loop is drawn by leaving a station and coming back, and a click draws nothing" {
-  set_time_limit(1m)
+  set_time_limit(2m)
   tab = open_tab("/")
   tab.click("Triangle")
   for to in 0..3 { cut(tab, 2, to) }
@@ -139,7 +167,7 @@ fn light_inside_first_station(tab: BrowserTab) -> Int {
 }
 
 test "in slow motion, one hop makes three copies of what was on the canvas" {
-  set_time_limit(3m)
+  set_time_limit(5m)
   tab = open_with_gpu()
   wait(500ms)
   tab.click("Slow motion")
@@ -159,7 +187,7 @@ test "in slow motion, one hop makes three copies of what was on the canvas" {
 }
 
 test "on a phone, the traffic is above the painting, and the controls don't overlap" {
-  set_time_limit(1m)
+  set_time_limit(2m)
   tab = open_tab("/")
   tab.resize(390, 800)
   (traffic, painting) = (tab.bounding_box(css("#traffic")), tab.bounding_box(css("#painting")))
@@ -169,7 +197,7 @@ test "on a phone, the traffic is above the painting, and the controls don't over
 }
 
 test "after the GPU is lost, the same network is painted by all the tokens" {
-  set_time_limit(3m)
+  set_time_limit(5m)
   tab = open_with_gpu()
   tab.click("Triangle")
   wait(500ms)

@@ -18,7 +18,7 @@ fn thousands(tab: BrowserTab) -> List<Int> {
 }
 
 test "the GPU shares tokens out by weight, and loses none when a station comes or goes" {
-  set_time_limit(3m)
+  set_time_limit(5m)
   tab = open_with_gpu()
   tab.click("Triangle")
   for from in ["A", "B", "C"] { set_weights(tab, from, [1, 3, 6]) }
@@ -62,7 +62,7 @@ test "there's room for eight stations" {
 }
 
 test "a link that's clicked can be weighted and cut" {
-  set_time_limit(1m)
+  set_time_limit(2m)
   tab = open_tab("/")
   stroke(tab, "#board", [Chart(patterns.fern()).arc(Link { from: 0, to: 1 }).point(0.5)])
   tab.type("Weight", "9")

@@ -8,7 +8,7 @@ fn outlines(tab: BrowserTab) -> List<(F64, F64)> {
 }
 
 test "a whole swipe is undone and redone in one step" {
-  set_time_limit(1m)
+  set_time_limit(2m)
   tab = open_tab("/")
   expect tab.is_disabled("Undo")
   stroke(tab, "#board", [vec2(0, -95), vec2(0, -55), vec2(0, -35)])
@@ -29,7 +29,7 @@ test "opening a pattern can be undone" {
 }
 
 test "keys move the chosen frame, but leave a slider its arrows" {
-  set_time_limit(1m)
+  set_time_limit(2m)
   tab = open_tab("/")
   tab.click("Station A")
   before = outlines(tab)

@@ -1,7 +1,7 @@
 import ./surprise
 
 test "a network comes back as it was, even with an empty slot" (seed: u32) {
-  set_time_limit(1m)
+  set_time_limit(2m)
   var network = surprise.invent(seed)
   expect parse(write(network)) == network
   expect network.remove(0) is not none

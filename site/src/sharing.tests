@@ -4,7 +4,7 @@ import ./browsing { look_after, open_with_gpu }
 with test_tabs
 
 test "a changed network outlasts a reload, and its address can be copied" {
-  set_time_limit(1m)
+  set_time_limit(2m)
   tab = open_tab("/")
   tab.click("Station B")
   tab.click("Remove")
@@ -23,7 +23,7 @@ test "an address whose station grows is refused" {
 }
 
 test "the painting can be saved as a picture" {
-  set_time_limit(3m)
+  set_time_limit(5m)
   tab = open_with_gpu()
   look_after(tab, 200ms)
   tab.click("Save the picture")

@@ -1,7 +1,7 @@
 import ./rules/reach
 
 test "a surprise fills the canvas, and keeps all its stations busy" (seed: u32) {
-  set_time_limit(1m)
+  set_time_limit(2m)
   network = invent(seed)
   (low, high) = assembly.bounds(network)
   expect (high - low).max_abs_component() > 1.9

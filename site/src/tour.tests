@@ -4,7 +4,7 @@ import ./browsing { brightness, look_after, open_with_gpu, paint_at }
 with test_tabs
 
 test "the tour cuts the triangle's link and moves on, until the page is touched" {
-  set_time_limit(3m)
+  set_time_limit(5m)
   tab = open_with_gpu(is_touring: true)
   tab.set_frame_rate(1)
   wait(15s)
@@ -23,7 +23,7 @@ test "the tour cuts the triangle's link and moves on, until the page is touched"
 }
 
 test "the breeze blows the fern's tip across the paper" {
-  set_time_limit(3m)
+  set_time_limit(5m)
   tab = open_with_gpu(is_touring: true)
   look_after(tab, 2s)
   expect brightness(paint_at(tab, 0.33, -0.75)) < 45

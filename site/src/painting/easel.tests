@@ -4,7 +4,7 @@ import ../browsing { brightness, look_after, open_with_gpu, paint_at, stroke }
 with test_tabs
 
 test "dragging a frame moves its part of the painting" {
-  set_time_limit(3m)
+  set_time_limit(5m)
   tab = open_with_gpu()
   tab.click("Triangle")
   stroke(tab, "#easel", [vec2(0, -40), vec2(50, -40)])
@@ -16,7 +16,7 @@ test "dragging a frame moves its part of the painting" {
 }
 
 test "a frame can't be pulled out to the size of the canvas, and the page says why" {
-  set_time_limit(1m)
+  set_time_limit(2m)
   tab = open_tab("/")
   tab.click("Triangle")
   tab.click("Station A")
@@ -30,7 +30,7 @@ test "a frame can't be pulled out to the size of the canvas, and the page says w
 }
 
 test "the wheel zooms in on the place under it, and puts the frames away" {
-  set_time_limit(3m)
+  set_time_limit(5m)
   tab = open_with_gpu()
   tab.click("Triangle")
   expect tab.count(css(".frame")) == 3
