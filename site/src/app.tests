@@ -211,3 +211,8 @@ test "after the GPU is lost, the same network is painted by all the tokens" {
   expect brightness(paint_at(tab, 0.3, 0.866)) > 80
   expect brightness(paint_at(tab, 0.12, -0.653)) < 30
 }
+
+test "random clicks, keys and reloads don't break the page" {
+  set_time_limit(5m)
+  open_tab("/").run_random_steps(80)
+}
