@@ -6,6 +6,7 @@ import widgets/toasts
 import ./breeze { Breeze }
 import ./painting/lens
 import ./rules/links { most_stations }
+import ./rules/network { Network }
 import ./settings
 import ./studio
 import ./world { World }
@@ -14,7 +15,8 @@ const census_milliseconds = 500.0
 
 pub var has_gpu: Bool? = none
 
-// How many tokens each station had when they were last counted.
+// How many tokens each station had when they were last counted. An empty slot has none, so a token
+// that was lost in one would be missing from the total.
 pub var census = List.filled(most_stations, 0)
 
 var traffic_canvas: HTMLCanvasElement? = none
@@ -75,7 +77,7 @@ task play {
     world.show_painting(painting)
     world.show_traffic(traffic, swayed, F32(now / 1000 % tau))
     if now >= next_census {
-      publish_census(world.swarm.census())
+      publish_census(world.swarm.census(), studio.network)
       next_census = now + census_milliseconds
     }
   }
@@ -90,10 +92,10 @@ fn carry_out(edit world: World, order: studio.Order) {
 }
 
 // The counts are all started before any is awaited, so that they're of the same moment.
-action publish_census(counts: List<gpu.Value<u32>>) {
+action publish_census(counts: List<gpu.Value<u32>>, network: Network) {
   skip if running
 
-  var totals = List<Int>()
-  for count in counts { totals.push(await count.read()) }
+  var totals = List.filled(most_stations, 0)
+  for id in network.ids() { totals[id] = await counts[id].read() }
   @census = totals
 }

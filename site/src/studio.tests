@@ -1,0 +1,54 @@
+// Each way that a station can vanish from under its tokens.
+import test_tabs { BrowserTab, css, wait }
+import ./browsing { open_with_gpu }
+
+with test_tabs
+
+// Returns once the fern's four stations all have tokens.
+fn open_fern() -> BrowserTab {
+  tab = open_with_gpu()
+  tab.set_frame_rate(4)
+  expect next_census(tab).count(tokens => tokens > 1_000) == 4
+  tab
+}
+
+// The counts on the stations' buttons, which have to account for every token.
+fn next_census(tab: BrowserTab) -> List<Int> {
+  wait(1s)
+  counts = tab.texts(css(".count")).map(text => text.replace(",", "").to_int() else panic("{text}"))
+  expect counts.sum() == 100_000 and tab.is_visible("100,000 tokens")
+  counts
+}
+
+fn remove(tab: BrowserTab, station: Str) {
+  tab.click("Station {station}")
+  tab.click("Remove")
+}
+
+test "undoing a new station loses none of its tokens" {
+  set_time_limit(5m)
+  tab = open_fern()
+  tab.click("Add a station")
+  expect next_census(tab)[4] > 1_000
+  tab.click("Undo")
+  expect next_census(tab).size == 4
+}
+
+test "redoing a removal loses no tokens" {
+  set_time_limit(5m)
+  tab = open_fern()
+  remove(tab, "B")
+  tab.click("Undo")
+  expect next_census(tab)[1] > 5_000
+  tab.click("Redo")
+  expect next_census(tab).size == 3
+}
+
+test "opening a pattern with fewer stations loses no tokens, and the last station gets them all" {
+  set_time_limit(5m)
+  tab = open_fern()
+  tab.click("Dragon")
+  expect next_census(tab).size == 2
+  remove(tab, "A")
+  expect next_census(tab) == [100_000]
+}
