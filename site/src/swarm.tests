@@ -1,5 +1,6 @@
 import ./patterns
 import ./rules/links { Link }
+import ./rules/trip { Trip }
 
 fn after_hops(network: Network, hops: Int) -> Swarm {
   var swarm = Swarm(network)
@@ -12,7 +13,7 @@ fn count_on(swarm: Swarm, from: StationId, to: StationId) -> Int {
 }
 
 fn count_near(swarm: Swarm, at: Vec2, radius: F32) -> Int {
-  swarm.tokens.items().count(token => (token.mark.at - at).length() < radius)
+  swarm.loads.items().count(load => (load.mark.at - at).length() < radius)
 }
 
 test "tokens are shared out in proportion to the weights" {
@@ -45,7 +46,7 @@ test "a token's color comes mostly from its last station, and partly from the on
   swarm = after_hops(network, 2)
   expect swarm.tokens.items().all(token => {
     expected = effects[token.trip.to].tint * 0.533 + effects[token.trip.from].tint * 0.249
-    (token.mark.tint - expected).length() < 0.01
+    (swarm.load_of(token).mark.tint - expected).length() < 0.01
   })
 }
 
@@ -53,10 +54,10 @@ test "a dead end collects every token, and doesn't move their marks again" {
   var network = patterns.triangle()
   for to in 0..3 { network.set_weight(Link { from: 2, to }, 0) }
   var swarm = after_hops(network, 40)
-  marks = swarm.tokens.items().map(token => token.mark)
+  marks = swarm.loads.items().map(load => load.mark)
   swarm.hop(network)
   expect count_on(swarm, 2, 2) == 100_000
-  expect swarm.tokens.items().map(token => token.mark) == marks
+  expect swarm.loads.items().map(load => load.mark) == marks
 }
 
 test "a removed station's tokens leave by its links, and no others move" {
@@ -69,15 +70,21 @@ test "a removed station's tokens leave by its links, and no others move" {
   expect counts == [33_334, 33_333, 33_333]
 }
 
+fn strollers_of(swarm: Swarm) -> List<(moves.TokenId, Trip, StationId, Progress, Load)> {
+  swarm.tokens.items().filter(token => token.is_strolling).map(token => {
+    (token.id, token.trip, token.came_by, token.progress, swarm.load_of(token))
+  })
+}
+
 test "strollers keep to their link while the others hop, unless it's cut" {
   var network = patterns.triangle()
   var swarm = after_hops(network, 1)
   swarm.stroll(network.links, stroll_seconds)
-  strollers = swarm.tokens.items().filter(token => token.is_strolling)
+  strollers = strollers_of(swarm)
   expect 200 < strollers.size < 280
 
   swarm.hop(network)
-  expect swarm.tokens.items().filter(token => token.is_strolling) == strollers
+  expect strollers_of(swarm) == strollers
 
   network.set_weight(Link { from: 0, to: 1 }, 0)
   swarm.stroll(network.links, 0)

@@ -48,7 +48,8 @@ pub fn Film.stamp(edit self, swarm: Swarm, glide: F32 = 1) {
   @fresh.redraw(if @rounds == 0 { transparent } else { none }, (edit pass) => {
     pass.camera = camera
     pass.draw_points(swarm.tokens, :sum, token => {
-      mark = token.last_mark + (token.mark - token.last_mark) * glide
+      load = swarm.load_of(token)
+      mark = load.last_mark + (load.mark - load.last_mark) * glide
       color = if token.is_strolling { transparent } else { ink.color_of(mark.tint).opaque() }
       (mark.at, color)
     })

@@ -6,9 +6,10 @@ import ../affine { Affine }
 import ../ink
 import ../pace { Pace }
 import ../rules/links { StationId, most_stations }
+import ../rules/moves { Token }
 import ../rules/network { Network }
 import ../rules/reach
-import ../swarm { Mark, Swarm, Token }
+import ../swarm { Load, Mark, Swarm, share_covered }
 import ./chart { Chart }
 
 // `zoom` enlarges the station's frame to fill a disc of radius 1.
@@ -33,7 +34,8 @@ pub fn draw(
 ) {
   miniatures = gpu.Buffer.of(List.filled_by(most_stations, id => Miniature(network, id)))
   pass.draw_points(swarm.tokens, :add, token => {
-    (id, mark) = resting_place(token, pace) else return (Vec2.zero(), transparent)
+    (id, mark) =
+      resting_place(token, swarm.load_of(token), pace) else return (Vec2.zero(), transparent)
     miniature = miniatures.items()[id]
     offset = (mark.at - miniature.center) * miniature.zoom
     alpha = miniature.brightness / (pixel_size * pixel_size) * smoothstep(1, 0.95, offset.length())
@@ -42,8 +44,8 @@ pub fn draw(
 }
 
 // A gliding token is in neither station while it's on the link between them.
-fn resting_place(token: Token, pace: Pace) -> (StationId, Mark)? {
-  progress = pace.along_link(token.progress)
-  if pace.is_racing or token.trip.is_waiting or progress == 1 { return (token.trip.to, token.mark) }
-  if progress == 0 { (token.trip.from, token.last_mark) } else { none }
+fn resting_place(token: Token, load: Load, pace: Pace) -> (StationId, Mark)? {
+  progress = pace.along_link(share_covered(token))
+  if pace.is_racing or token.trip.is_waiting or progress == 1 { return (token.trip.to, load.mark) }
+  if progress == 0 { (token.trip.from, load.last_mark) } else { none }
 }

@@ -5,7 +5,8 @@ import shading { Rgb, Rgba, Vec2, sin, smoothstep, sqrt, vec2, white }
 import ../ink
 import ../pace { Pace }
 import ../rules/links { Links, most_stations }
-import ../swarm { Swarm, Token, possible_strollers }
+import ../rules/moves { Token, possible_strollers }
+import ../swarm { Swarm, share_covered }
 import ./chart { Arc, Chart }
 
 // Turning by this much each time spreads any number of threads evenly.
@@ -33,12 +34,9 @@ fn stream_of(streams: gpu.Buffer<Stream>, token: Token) -> Stream {
 
 // Tokens that came the same way share a thread. The threads twist around each other, and gather at
 // both ends.
-fn Stream.place(self, token: Token, progress: F32, time: F32) -> Vec2 {
+fn Stream.place(self, token: Token, tint: Vec2, progress: F32, time: F32) -> Vec2 {
   (gone, to_go) = (progress * @arc.length(), (1 - progress) * @arc.length())
-  twist = F32(token.came_by) * golden_angle
-    + token.last_mark.tint.dot(vec2(2, 1.5))
-    + gone * 0.13
-    - time * 2
+  twist = F32(token.came_by) * golden_angle + tint.dot(vec2(2, 1.5)) + gone * 0.13 - time * 2
   @arc.point(
     progress,
     aside: sin(twist) * @spread * smoothstep(-6, 10, gone) * smoothstep(0, 16, to_go),
@@ -57,11 +55,11 @@ pub fn draw_on_links(
   streams = streams_of(chart, drawn)
   brightness = 0.006 / (pixel_size * pixel_size)
   pass.draw_points(swarm.tokens, :add, token => {
-    stream = stream_of(streams, token)
-    progress = pace.along_link(token.progress)
+    (stream, tint) = (stream_of(streams, token), swarm.load_of(token).last_mark.tint)
+    progress = pace.along_link(share_covered(token))
     is_on_link = stream.spread > 0 and 0 < progress < 1 and not token.trip.is_waiting
-    color = ink.color_of(token.last_mark.tint).with_alpha(if is_on_link { brightness } else { 0 })
-    (stream.place(token, progress, time), color)
+    color = ink.color_of(tint).with_alpha(if is_on_link { brightness } else { 0 })
+    (stream.place(token, tint, progress, time), color)
   })
 }
 
@@ -77,12 +75,10 @@ pub fn draw_strollers(edit pass: RenderPass, chart: Chart, drawn: Links, swarm: 
       token = swarm.tokens.items()[k]
       if not token.is_strolling { return none }
       offset = vec2(F32(corner % 2), F32(corner / 2)) * 2 - 1
-      middle = stream_of(streams, token).place(token, token.progress, time)
-      fade = smoothstep(0, 0.05, min(token.progress, 1 - token.progress))
-      (
-        camera.project(middle + offset * 2.6),
-        Bead { offset, color: ink.color_of(token.last_mark.tint), fade },
-      )
+      (tint, progress) = (swarm.load_of(token).last_mark.tint, share_covered(token))
+      middle = stream_of(streams, token).place(token, tint, progress, time)
+      fade = smoothstep(0, 0.05, min(progress, 1 - progress))
+      (camera.project(middle + offset * 2.6), Bead { offset, color: ink.color_of(tint), fade })
     },
     (_, bead, _) => bead.light(),
   )
