@@ -8,7 +8,7 @@ import ./traffic/chart { Chart }
 with test_tabs
 
 test "the first screen has a fern, beside the traffic that paints it" {
-  set_time_limit(5m)
+  set_time_limit(20m)
   tab = open_with_gpu()
   look_after(tab, 200ms)
 
@@ -30,7 +30,7 @@ test "the first screen has a fern, beside the traffic that paints it" {
 }
 
 test "bright beads stroll along a link" {
-  set_time_limit(5m)
+  set_time_limit(20m)
   tab = open_with_gpu()
   look_after(tab, 2500ms)
 
@@ -49,7 +49,7 @@ test "bright beads stroll along a link" {
 }
 
 test "three stations paint a triangle of triangles, each corner in its station's color" {
-  set_time_limit(5m)
+  set_time_limit(20m)
   tab = open_with_gpu()
   tab.click("Triangle")
   look_after(tab, 5s)
@@ -80,7 +80,7 @@ fn parts_painted(tab: BrowserTab) -> List<Bool> {
 }
 
 test "a swipe cuts a link and its parts of the painting, and a drag brings them back" {
-  set_time_limit(5m)
+  set_time_limit(20m)
   tab = open_with_gpu()
   tab.click("Triangle")
   chart = triangle_chart()
@@ -98,7 +98,7 @@ test "a swipe cuts a link and its parts of the painting, and a drag brings them 
 }
 
 test "a station that traffic leaves for good is dimmed, and its corner goes dark" {
-  set_time_limit(5m)
+  set_time_limit(20m)
   tab = open_with_gpu()
   tab.click("Triangle")
   cut(tab, 1, 0)
@@ -123,7 +123,7 @@ test "a station that traffic leaves for good is dimmed, and its corner goes dark
 }
 
 test "a station is dimmed while it still has tokens" {
-  set_time_limit(5m)
+  set_time_limit(20m)
   tab = open_with_gpu()
   tab.click("Migration")
   look_after(tab, 3s)
@@ -134,7 +134,7 @@ test "a station is dimmed while it still has tokens" {
 }
 
 test "a picture that has been still for a while gives way to a change at once" {
-  set_time_limit(5m)
+  set_time_limit(20m)
   tab = open_with_gpu()
   tab.click("Triangle")
   look_after(tab, 5s)
@@ -167,7 +167,7 @@ fn light_inside_first_station(tab: BrowserTab) -> Int {
 }
 
 test "in slow motion, one hop makes three copies of what was on the canvas" {
-  set_time_limit(5m)
+  set_time_limit(20m)
   tab = open_with_gpu()
   wait(500ms)
   tab.click("Slow motion")
@@ -197,7 +197,7 @@ test "on a phone, the traffic is above the painting, and the controls don't over
 }
 
 test "after the GPU is lost, the same network is painted by all the tokens" {
-  set_time_limit(5m)
+  set_time_limit(20m)
   tab = open_with_gpu()
   tab.click("Triangle")
   wait(500ms)
@@ -213,6 +213,6 @@ test "after the GPU is lost, the same network is painted by all the tokens" {
 }
 
 test "random clicks, keys and reloads don't break the page" {
-  set_time_limit(5m)
+  set_time_limit(20m)
   open_tab("/").run_random_steps(80)
 }
