@@ -21,8 +21,15 @@ pub type Swarm { pub readonly tokens: gpu.Buffer<Token>, loads: gpu.Buffer<Load>
   where loads.items().size == token_count
   claim @tokens.size == 100_000
 
+// Whether every token is at one of the network's stations, or on its way to one.
+pub spec fn Swarm.is_in(self, network: Network) -> Bool {
+  every token in @tokens.items() { network.has(token.trip.to) }
+}
+
 // The tokens start out all over the canvas, and are dealt evenly among the stations.
 pub fn Swarm.new(network: Network) -> Swarm {
+  claim result.is_in(network)
+
   tokens = gpu.Buffer.filled_by(token_count, k => Token(u32(k), to_progress(random(3 * k + 2))))
   loads = gpu.Buffer.filled_by(token_count, k => {
     mark = Mark { at: vec2(random(3 * k), random(3 * k + 1)) * 2 - 1, tint: Vec2.zero() }
@@ -37,6 +44,10 @@ pub fn Swarm.new(network: Network) -> Swarm {
 // Deals the same tokens into another network. They keep their marks, so the old picture turns into
 // the new one.
 pub fn Swarm.deal(edit self, network: Network) {
+  spec stations = network.ids()
+  claim @is_in(network)
+  claim every k, token in @tokens.items() { token.trip.to == stations[k % stations.size] }
+
   ids = gpu.Buffer.of(network.ids())
   @tokens.edit_items((edit all) => moves.deal(edit all, ids.items()))
   @loads.each((_, edit load) => { load.last_mark = load.mark })
@@ -44,21 +55,33 @@ pub fn Swarm.deal(edit self, network: Network) {
 
 // Sends each token but the strollers along one link, and through the station at its end.
 pub fn Swarm.hop(edit self, network: Network) {
+  claim moves.is_hop(old @tokens.items(), @tokens.items(), network.links)
+
   @tokens.edit_items((edit all) => moves.hop(edit all, network.links))
   pass_stations(edit @loads, @tokens, network)
 }
 
 pub fn Swarm.stroll(edit self, drawn: Links, seconds: F32) {
+  claim moves.is_standstill(old @tokens.items(), @tokens.items())
+  claim every token in @tokens.items() {
+    if token.is_strolling { drawn.joins(token.trip.from, token.trip.to) }
+  }
+
   step = to_progress(seconds / stroll_seconds)
   @tokens.edit_items((edit all) => moves.stroll(edit all, drawn, step))
 }
 
 pub fn Swarm.end_strolls(edit self) {
+  claim moves.is_standstill(old @tokens.items(), @tokens.items())
+  claim every token in @tokens.items() { not token.is_strolling }
+
   @tokens.edit_items((edit all) => moves.end_strolls(edit all))
 }
 
 // Sends on the tokens of a station that has just been removed.
 pub fn Swarm.evacuate(edit self, station: StationId, ways_out: Links, network: Network) {
+  claim moves.is_evacuation(old @tokens.items(), @tokens.items(), station, ways_out)
+
   @tokens.edit_items((edit all) => moves.evacuate(edit all, station, ways_out))
   pass_stations(edit @loads, @tokens, network)
 }

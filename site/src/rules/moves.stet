@@ -1,7 +1,7 @@
 // Each way that the tokens move. These loops run on the GPU, and a proof can only follow one that
 // has no floats. So what the tokens carry is kept apart from them, in swarm.stet.
 import gpu
-import ./links { Links, StationId }
+import ./links { Links, StationId, most_stations }
 import ./trip { Trip }
 
 pub const token_count = 100_000
@@ -33,8 +33,47 @@ pub fn Token.new(id: TokenId, progress: Progress) -> Token {
   Token { id, trip: Trip(0), progress, dice: scramble(id) }
 }
 
+// Whether a token has set out from where it was, along one of these links. It waits there if, and
+// only if, none leads out.
+pub spec fn took_link(before: Token, after: Token, drawn: Links) -> Bool {
+  (here, trip) = (before.trip.to, after.trip)
+  trip.from == here
+    and trip.is_waiting == (every next in 0..most_stations { not drawn.joins(here, next) })
+    and (if trip.is_waiting { trip.to == here } else { drawn.joins(here, trip.to) })
+}
+
+// Whether the tokens that aren't strolling each took a link, and the others stayed.
+pub spec fn is_hop(before: [Token], after: [Token], drawn: Links) -> Bool {
+  after.size == before.size and every k, token in before {
+    if token.is_strolling { after[k].trip == token.trip } else { took_link(token, after[k], drawn) }
+  }
+}
+
+// Whether the station's tokens each took a link, and the others stayed.
+pub spec fn is_evacuation(
+  before: [Token],
+  after: [Token],
+  station: StationId,
+  ways_out: Links,
+) -> Bool {
+  after.size == before.size and every k, token in before {
+    if token.trip.to == station {
+      took_link(token, after[k], ways_out)
+    } else {
+      after[k].trip == token.trip
+    }
+  }
+}
+
+pub spec fn is_standstill(before: [Token], after: [Token]) -> Bool {
+  after.size == before.size and every k, token in before { after[k].trip == token.trip }
+}
+
 pub fn deal(edit tokens: [Token], ids: [StationId]) {
   require ids.size > 0
+  claim every k, token in tokens {
+    token.trip.to == ids[k % ids.size] and token.trip.is_waiting and not token.is_strolling
+  }
 
   gpu.each(edit tokens, (k, edit token) => {
     (token.trip, token.is_strolling) = (Trip(ids[k % ids.size]), false)
@@ -42,19 +81,31 @@ pub fn deal(edit tokens: [Token], ids: [StationId]) {
 }
 
 pub fn hop(edit tokens: [Token], drawn: Links) {
+  claim is_hop(old tokens, tokens, drawn)
+
   gpu.each(edit tokens, (_, edit token) => token.hop_if(not token.is_strolling, drawn))
 }
 
 pub fn evacuate(edit tokens: [Token], station: StationId, ways_out: Links) {
+  claim is_evacuation(old tokens, tokens, station, ways_out)
+
   gpu.each(edit tokens, (_, edit token) => token.hop_if(token.trip.to == station, ways_out))
 }
 
 // A stroll lasts for one link, and ends early if that link is cut.
 pub fn stroll(edit tokens: [Token], drawn: Links, step: Progress) {
+  claim is_standstill(old tokens, tokens)
+  claim every token in tokens {
+    if token.is_strolling { drawn.joins(token.trip.from, token.trip.to) }
+  }
+
   gpu.each(edit tokens, (_, edit token) => token.stroll(drawn, step))
 }
 
 pub fn end_strolls(edit tokens: [Token]) {
+  claim is_standstill(old tokens, tokens)
+  claim every token in tokens { not token.is_strolling }
+
   gpu.each(edit tokens, (_, edit token) => { token.is_strolling = false })
 }
 

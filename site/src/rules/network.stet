@@ -27,6 +27,7 @@ pub fn Network.has(self, id: StationId) -> Bool { @slots[id] is not none }
 
 pub fn Network.ids(self) -> List<StationId> {
   claim every id in 0..most_stations { result.has(id) == @has(id) }
+  claim every place in 1..result.size { result[place - 1] < result[place] }
 
   var found = List<StationId>()
   for id in 0..most_stations {
