@@ -2,6 +2,7 @@
 import random
 import shading { Vec2, direction }
 import ./affine { Affine }
+import ./rules/draft { Draft }
 import ./rules/links { Link, StationId, Weight }
 import ./rules/network { Hue, Network, Station }
 import ./rules/trip { Trip }
@@ -24,18 +25,18 @@ pub fn assemble(parts: [Part], weight: fn(Int, Int) -> Weight) -> Network {
 }
 
 // Adds a small station, and links it both ways to every other so that it paints at once.
-pub fn add_newcomer(edit network: Network, id: StationId) {
+pub fn add_newcomer(edit draft: Draft, id: StationId) {
   shape = Affine.square(direction(F32(id) * 2.4) * 0.6, 0.25, angle: 0.4)
   frame = shape.to_frame() else panic("a quarter of the canvas shrinks it")
-  usual_exits = network.links.exits[network.ids()[0]]
-  network.put(id, Station { frame, hue: (120 + id * 137) % 360 })
-  for to in network.ids() {
-    network.set_weight(Link { from: id, to }, max(usual_exits[to], 1))
+  usual_exits = draft.network.links.exits[draft.network.ids()[0]]
+  draft.put(id, Station { frame, hue: (120 + id * 137) % 360 })
+  for to in draft.network.ids() {
+    draft.set_weight(Link { from: id, to }, max(usual_exits[to], 1))
   }
 
-  for from in network.ids() {
-    weight = Int(links.ticket_count(network.links.exits[from])) / 25
-    network.set_weight(Link { from, to: id }, max(weight, 1))
+  for from in draft.network.ids() {
+    weight = Int(links.ticket_count(draft.network.links.exits[from])) / 25
+    draft.set_weight(Link { from, to: id }, max(weight, 1))
   }
 }
 

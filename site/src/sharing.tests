@@ -1,5 +1,6 @@
 import test_tabs { css, open_tab, wait }
 import ./browsing { look_after, open_with_gpu }
+import ./patterns { Pattern }
 
 with test_tabs
 
@@ -14,6 +15,14 @@ test "a changed network outlasts a reload, and its address can be copied" {
   expect tab.is_disabled("Undo") and not tab.is_checked("Tour")
   tab.click("Copy this pattern's address")
   expect (tab.copied() else "").ends_with(tab.address())
+}
+
+test "the address follows a change while the tokens are running" {
+  set_time_limit(5m)
+  tab = open_with_gpu()
+  tab.click("Dragon")
+  wait(1s)
+  expect tab.address() == "/?network={recipe.write(Pattern.dragon.network())}"
 }
 
 test "an address whose station grows is refused" {

@@ -5,6 +5,7 @@ import math { tau }
 import widgets/toasts
 import ./breeze { Breeze }
 import ./painting/lens
+import ./rules/draft { Order }
 import ./rules/links { most_stations }
 import ./rules/network { Network }
 import ./settings
@@ -59,8 +60,7 @@ task play {
     and @painting_canvas is some(painting)
 
   // A new world starts from the network as it is, so any earlier orders are out of date.
-  _ = studio.take_orders()
-  var world = World(studio.network), breeze = Breeze()
+  var world = World(studio.hand_over().network), breeze = Breeze()
   var last_frame = await Window.next_frame(), next_census = 0.0
   loop {
     now = await Window.next_frame()
@@ -71,7 +71,7 @@ task play {
     breeze.advance(seconds, @is_breezy)
     swayed = breeze.sway(studio.network)
 
-    for order in studio.take_orders() { carry_out(edit world, order) }
+    for order in studio.hand_over().orders { carry_out(edit world, order) }
     world.aim(painting, swayed, lens.sight)
     world.step(swayed, seconds, settings.is_on(:slow_motion))
     world.show_painting(painting)
@@ -83,7 +83,7 @@ task play {
   }
 }
 
-fn carry_out(edit world: World, order: studio.Order) {
+fn carry_out(edit world: World, order: Order) {
   match order {
     :deal(network) => world.swarm.deal(network)
     :slow_start => world.start_slowly()

@@ -4,41 +4,38 @@ import widgets/toasts
 import ./assembly
 import ./painting/lens
 import ./patterns { Pattern }
+import ./rules/draft { Draft }
 import ./rules/frame { Frame }
-import ./rules/links { Link, Links, StationId, Weight }
+import ./rules/links { Link, StationId, Weight }
 import ./rules/network { Network, Station }
 import ./surprise
 import ./words
 
 pub type Selection = nothing | station(StationId) | link(Link)
 
-// What a change asks of the tokens, besides following the new links.
-pub type Order =
-  | deal(Network)
-  | slow_start
-  | evacuate(station: StationId, ways_out: Links, rest: Network)
-
-pub var network = Pattern.fern.network()
+var draft = Draft(Pattern.fern.network(), Pattern.fern.network())
 pub var selection = Selection.nothing
+pub live network = @draft.network
 pub live pattern = Pattern.all.first_where(it => it.network() == @network)
 
-var orders: List<Order> = []
-
-pub fn take_orders() -> List<Order> { replace(edit @orders, []) }
+pub fn hand_over() -> Draft { @draft.hand_over() }
 
 pub fn select(chosen: Selection) { @selection = chosen }
 
 pub fn open(chosen: Network) {
   checkpoint()
-  (@network, @selection) = (chosen, :nothing)
-  @orders = [:deal(chosen), :slow_start]
+  start_run(chosen, starts_slowly: true)
   lens.reset()
 }
 
 // Opens a network with nothing before it to undo.
 pub fn begin_with(first: Network) {
-  (@network, @at_checkpoint) = (first, first)
-  @orders = [:deal(first)]
+  @at_checkpoint = first
+  start_run(first)
+}
+
+fn start_run(chosen: Network, starts_slowly: Bool = false) {
+  (@draft, @selection) = (Draft(@draft.start, chosen, starts_slowly), :nothing)
 }
 
 pub fn open_surprise() { open(surprise.invent(Random.below(1 << 32))) }
@@ -46,7 +43,7 @@ pub fn open_surprise() { open(surprise.invent(Random.below(1 << 32))) }
 // ## Links
 
 pub fn set_weight(link: Link, weight: Weight) {
-  @network.set_weight(link, weight)
+  @draft.set_weight(link, weight)
   if weight == 0 and @selection == :link(link) { @selection = :nothing }
 }
 
@@ -64,7 +61,7 @@ fn usual_weight(to: StationId) -> Weight {
 
 // ## Stations
 
-pub fn set_station(id: StationId, station: Station) { @network.put(id, station) }
+pub fn set_station(id: StationId, station: Station) { @draft.put(id, station) }
 
 pub fn set_frame(id: StationId, frame: Frame) {
   station = @network.slots[id] else return
@@ -73,13 +70,12 @@ pub fn set_frame(id: StationId, frame: Frame) {
 
 pub fn add_station() {
   id = @network.free_slot() else return
-  assembly.add_newcomer(edit @network, id)
+  assembly.add_newcomer(edit @draft, id)
   @selection = :station(id)
 }
 
 pub fn remove_station(id: StationId) {
-  if @network.remove(id) is some(ways_out) {
-    @orders.push(:evacuate(id, ways_out, @network))
+  if @draft.remove(id) {
     @selection = :nothing
   } else {
     toasts.show(
@@ -112,7 +108,4 @@ pub fn step_forward() {
 }
 
 // The tokens are dealt again, since they may be at a station that the other network doesn't have.
-fn return_to_checkpoint() {
-  (@network, @selection) = (@at_checkpoint, :nothing)
-  @orders = [:deal(@network)]
-}
+fn return_to_checkpoint() { start_run(@at_checkpoint) }

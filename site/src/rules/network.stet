@@ -88,6 +88,12 @@ pub fn Network.remove(edit self, id: StationId) -> Links? {
     }
   }
 
+  claim if result is some(ways_out) {
+    every to in 0..most_stations {
+      to == id or ways_out.exits[id][to] == (old @links).exits[id][to]
+    }
+  }
+
   if not @can_remove(id) { return none }
   var ways_out = @links
   ways_out.exits[id][id] = 0

@@ -1,0 +1,90 @@
+// The network that's being edited. The tokens only catch up with it once a frame, so it keeps the
+// orders that will bring them there, however many edits are made meanwhile.
+import ./links { Link, Links, StationId, Weight, most_stations }
+import ./network { Network, Station }
+
+// What a change asks of the tokens, besides following the new links.
+pub type Order =
+  | deal(Network)
+  | slow_start
+  | evacuate(station: StationId, ways_out: Links, rest: Network)
+
+// `start` is the network that the tokens last caught up with.
+pub type Draft {
+  pub readonly start: Network,
+  pub readonly orders: List<Order>,
+  pub readonly network: Network,
+}
+  // The orders leave no token in an empty slot.
+  claim every id in 0..most_stations {
+    if may_hold_tokens(@start, @orders, id) { @network.has(id) }
+  }
+
+// Whether a token could be in this slot after the orders, if it began at any station of `start`.
+pub spec fn may_hold_tokens(start: Network, orders: [Order], id: StationId) -> Bool {
+  last = orders.last() else return start.has(id)
+  held_before = may_hold_tokens(start, orders[..orders.size - 1], id)
+  match last {
+    :deal(among) => among.has(id)
+    :slow_start => held_before
+    :evacuate(station, ways_out, _) => {
+      is_emptied = id == station and any to in 0..most_stations { ways_out.joins(station, to) }
+      ways_out.joins(station, id) or (held_before and not is_emptied)
+    }
+  }
+}
+
+// Starts a new run. The tokens are dealt afresh, so it doesn't matter where they were.
+pub fn Draft.new(start: Network, chosen: Network, starts_slowly: Bool = false) -> Draft {
+  claim result.start == start
+    and result.network == chosen
+    and result.orders.first() == :deal(chosen)
+
+  var orders: List<Order> = [:deal(chosen)]
+  if starts_slowly { orders.push(:slow_start) }
+  Draft { start, orders, network: chosen }
+}
+
+pub fn Draft.put(edit self, id: StationId, station: Station) {
+  claim @start == old @start and @orders == old @orders
+
+  @network.put(id, station)
+}
+
+pub fn Draft.set_weight(edit self, link: Link, weight: Weight) {
+  claim @start == old @start and @orders == old @orders
+
+  @network.set_weight(link, weight)
+}
+
+// Returns false if the station has to stay.
+pub fn Draft.remove(edit self, id: StationId) -> Bool {
+  claim result == old @network.can_remove(id)
+  claim if result {
+    @start == old @start and not @network.has(id)
+  } else {
+    identical(self, old self)
+  }
+
+  // Its tokens are sent along the links that were drawn from it to the others, by their weights.
+  claim if result {
+    @orders.last() is some(:evacuate(station, ways_out, _))
+      and station == id
+      and @orders[..@orders.size - 1] == old @orders
+      and every to in 0..most_stations {
+        ways_out.exits[id][to] == (if to == id { 0 } else { (old @network).links.exits[id][to] })
+      }
+  }
+
+  ways_out = @network.remove(id) else return false
+  @orders.push(:evacuate(id, ways_out, @network))
+  true
+}
+
+// Returns the draft for the tokens to catch up with, and goes on from there.
+pub fn Draft.hand_over(edit self) -> Draft {
+  claim identical(result, old self)
+  claim @start == old @network and @network == old @network and @orders.is_empty()
+
+  replace(edit self, Draft { start: @network, orders: [], network: @network })
+}
