@@ -2,6 +2,7 @@
 // and its leaflets flutter. It acts on a copy of the network, and leaves the person's own alone.
 import shading { direction, saturate, vec2 }
 import ./affine { Affine }
+import ./rules/links { StationId }
 import ./rules/network { Network, Station }
 
 pub type Breeze { strength: F32 = 0, time: F64 = 0 }
@@ -15,6 +16,9 @@ pub fn Breeze.advance(edit self, seconds: F32, is_blowing: Bool) {
 }
 
 pub fn Breeze.sway(self, network: Network) -> Network {
+  claim result.links == network.links
+  claim every id: StationId { result.has(id) == network.has(id) }
+
   if @strength == 0 { return network }
   var swayed = network
   for id, slot in network.slots {

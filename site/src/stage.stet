@@ -5,7 +5,6 @@ import math { tau }
 import widgets/toasts
 import ./breeze { Breeze }
 import ./painting/lens
-import ./rules/draft { Order }
 import ./rules/links { most_stations }
 import ./rules/network { Network }
 import ./settings
@@ -63,15 +62,18 @@ task play {
   var world = World(studio.hand_over().network), breeze = Breeze()
   var last_frame = await Window.next_frame(), next_census = 0.0
   loop {
+    // No token is ever lost, whatever edits were made since the last frame.
+    invariant world.has_lost_no_token()
+
     now = await Window.next_frame()
 
     // A hidden tab gets no frames, so the gap is limited.
     seconds = F32(min(now - last_frame, 100.0) / 1000)
     last_frame = now
     breeze.advance(seconds, @is_breezy)
-    swayed = breeze.sway(studio.network)
 
-    for order in studio.hand_over().orders { carry_out(edit world, order) }
+    world.catch_up(studio.hand_over())
+    swayed = breeze.sway(world.network)
     world.aim(painting, swayed, lens.sight)
     world.step(swayed, seconds, settings.is_on(:slow_motion))
     world.show_painting(painting)
@@ -80,14 +82,6 @@ task play {
       publish_census(world.swarm.census(), studio.network)
       next_census = now + census_milliseconds
     }
-  }
-}
-
-fn carry_out(edit world: World, order: Order) {
-  match order {
-    :deal(network) => world.swarm.deal(network)
-    :slow_start => world.start_slowly()
-    :evacuate(station, ways_out, rest) => world.swarm.evacuate(station, ways_out, rest)
   }
 }
 

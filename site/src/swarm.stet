@@ -3,6 +3,7 @@ import gpu
 import shading { Vec2, random, vec2 }
 import ./affine { Affine }
 import ./ink
+import ./rules/draft { Draft, may_hold_tokens }
 import ./rules/links { Links, StationId, most_stations }
 import ./rules/moves { Progress, Token, token_count, whole_link }
 import ./rules/network { Network, Station }
@@ -41,9 +42,28 @@ pub fn Swarm.new(network: Network) -> Swarm {
   swarm
 }
 
+// Carries out a draft's orders.
+pub fn Swarm.catch_up(edit self, draft: Draft) {
+  proved require @is_in(draft.start)
+  claim @is_in(draft.network)
+  claim if draft.orders.is_empty() { moves.is_standstill(old @tokens.items(), @tokens.items()) }
+
+  for done, order in draft.orders {
+    invariant every token in @tokens.items() {
+      may_hold_tokens(draft.start, draft.orders[..done], token.trip.to)
+    }
+
+    match order {
+      :deal(network) => @deal(network)
+      :slow_start => {}
+      :evacuate(station, ways_out, rest) => @evacuate(station, ways_out, rest)
+    }
+  }
+}
+
 // Deals the same tokens into another network. They keep their marks, so the old picture turns into
 // the new one.
-pub fn Swarm.deal(edit self, network: Network) {
+fn Swarm.deal(edit self, network: Network) {
   spec stations = network.ids()
   claim @is_in(network)
   claim every k, token in @tokens.items() { token.trip.to == stations[k % stations.size] }
@@ -79,7 +99,7 @@ pub fn Swarm.end_strolls(edit self) {
 }
 
 // Sends on the tokens of a station that has just been removed.
-pub fn Swarm.evacuate(edit self, station: StationId, ways_out: Links, network: Network) {
+fn Swarm.evacuate(edit self, station: StationId, ways_out: Links, network: Network) {
   claim moves.is_evacuation(old @tokens.items(), @tokens.items(), station, ways_out)
 
   @tokens.edit_items((edit all) => moves.evacuate(edit all, station, ways_out))

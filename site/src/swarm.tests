@@ -1,4 +1,5 @@
-import ./patterns
+import ./assembly
+import ./patterns { Pattern }
 import ./rules/links { Link }
 import ./rules/trip { Trip }
 
@@ -90,4 +91,51 @@ test "strollers keep to their link while the others hop, unless it's cut" {
   swarm.stroll(network.links, 0)
   swarm.hop(network)
   expect count_on(swarm, 0, 1) == 0
+}
+
+fn slot_counts(swarm: Swarm) -> List<Int> {
+  var found = List.filled(most_stations, 0)
+  for token in swarm.tokens.items() { found[token.trip.to] += 1 }
+  found
+}
+
+// A page test can't do this, since each of its steps is followed by a frame.
+test "when two stations are removed before the next frame, tokens pass from one through the other" {
+  var draft = Draft(patterns.fern(), patterns.fern())
+  var swarm = Swarm(draft.hand_over().network)
+
+  // This leaves B with a link only to C, and C only to D.
+  for (from, to) in [(1, 0), (1, 3), (2, 0), (2, 1)] { draft.set_weight(Link { from, to }, 0) }
+  expect draft.remove(1) and draft.remove(2)
+
+  // A newcomer in B's slot doesn't keep B's tokens.
+  assembly.add_newcomer(edit draft, 1)
+  swarm.catch_up(draft.hand_over())
+  expect slot_counts(swarm) == [25_000, 0, 0, 75_000, 0, 0, 0, 0]
+}
+
+test "a pattern can be opened and lose a station before the next frame" {
+  var swarm = Swarm(patterns.fern())
+  var draft = Draft(patterns.fern(), Pattern.dragon.network(), starts_slowly: true)
+  expect draft.remove(0)
+  swarm.catch_up(draft.hand_over())
+  expect slot_counts(swarm) == [0, 100_000, 0, 0, 0, 0, 0, 0]
+}
+
+test "tokens are dealt evenly, and not into an empty slot" {
+  var network = patterns.fern()
+  _ = network.remove(0)
+  expect slot_counts(Swarm(network)) == [0, 33_334, 33_333, 33_333, 0, 0, 0, 0]
+}
+
+test "a removed station's tokens pass through the next, and the others keep their marks" {
+  var network = patterns.triangle()
+  var swarm = Swarm(network)
+  marks = swarm.loads.items().map(load => load.mark)
+  swarm.evacuate(1, network.remove(1) else panic("it has a way out"), network)
+  for k, token in swarm.tokens.items()[..30] {
+    (before, after) = (marks[k].at, swarm.load_of(token).mark.at)
+    corner = if token.trip.to == 0 { vec2(0, -0.866) } else { vec2(-1, 0.866) }
+    expect (after - (if k % 3 == 1 { before.mix(corner, 0.5) } else { before })).length() < 1e-5
+  }
 }

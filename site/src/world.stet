@@ -4,21 +4,37 @@ import graphics
 import ./pace { Pace }
 import ./painting/film { Film }
 import ./painting/print
+import ./rules/draft { Draft }
 import ./rules/network { Network }
 import ./swarm { Swarm }
 import ./traffic/scene
 import ./viewport { Viewport }
 
-pub type World { pub swarm: Swarm, film: Film, pace: Pace }
+pub type World { pub readonly network: Network, pub readonly swarm: Swarm, film: Film, pace: Pace }
+
+// A type's claim can't be about a Buffer's items. So each method that moves tokens claims this, and
+// the page's loop keeps it from frame to frame.
+pub spec fn World.has_lost_no_token(self) -> Bool { @swarm.is_in(@network) }
 
 // The tokens get a head start, so that the very first frame has a picture.
 pub fn World.new(network: Network) -> World {
-  var world = World { swarm: Swarm(network), film: Film(1, 1), pace: Pace.racing() }
+  claim result.network == network and result.has_lost_no_token()
+
+  var world = World { network, swarm: Swarm(network), film: Film(1, 1), pace: Pace.racing() }
   for _ in 0..40 { world.swarm.hop(network) }
   world
 }
 
-pub fn World.start_slowly(edit self) { @pace = Pace() }
+// Each draft has to go on from the one before, or some orders have been missed.
+pub fn World.catch_up(edit self, draft: Draft) {
+  require draft.start == @network
+  proved require @has_lost_no_token()
+  claim @network == draft.network and @has_lost_no_token()
+
+  @swarm.catch_up(draft)
+  @network = draft.network
+  if draft.orders.has(:slow_start) { @pace = Pace() }
+}
 
 pub fn World.aim(edit self, canvas: HTMLCanvasElement, network: Network, sight: Viewport) {
   graphics.resize_to_display(canvas, most_pixels: 2_000_000)
@@ -26,22 +42,25 @@ pub fn World.aim(edit self, canvas: HTMLCanvasElement, network: Network, sight: 
 }
 
 // Moves the tokens, and stamps them on the film.
-pub fn World.step(edit self, network: Network, seconds: F32, is_slow: Bool) {
+pub fn World.step(edit self, swayed: Network, seconds: F32, is_slow: Bool) {
+  proved require @has_lost_no_token() and swayed.links == @network.links
+  claim @network == old @network and @has_lost_no_token()
+
   hops = @pace.advance(seconds, is_slow)
-  if @pace.is_racing { @race(network, hops, seconds) } else { @glide(network, hops) }
+  if @pace.is_racing { @race(swayed, hops, seconds) } else { @glide(swayed, hops) }
 }
 
-fn World.race(edit self, network: Network, hops: Int, seconds: F32) {
-  @swarm.stroll(network.links, seconds)
+fn World.race(edit self, swayed: Network, hops: Int, seconds: F32) {
+  @swarm.stroll(swayed.links, seconds)
   for _ in 0..hops {
-    @swarm.hop(network)
+    @swarm.hop(swayed)
     @film.stamp(@swarm)
   }
 }
 
-fn World.glide(edit self, network: Network, hops: Int) {
+fn World.glide(edit self, swayed: Network, hops: Int) {
   @swarm.end_strolls()
-  for _ in 0..hops { @swarm.hop(network) }
+  for _ in 0..hops { @swarm.hop(swayed) }
   @film.start_afresh()
   @film.stamp(@swarm, glide: @pace.glide())
 }

@@ -47,12 +47,16 @@ pub fn Draft.new(start: Network, chosen: Network, starts_slowly: Bool = false) -
 
 pub fn Draft.put(edit self, id: StationId, station: Station) {
   claim @start == old @start and @orders == old @orders
+  claim @network.slots[id] == station and @network.links == old @network.links
 
   @network.put(id, station)
 }
 
 pub fn Draft.set_weight(edit self, link: Link, weight: Weight) {
   claim @start == old @start and @orders == old @orders
+  claim if @network.has(link.from) and @network.has(link.to) {
+    @network.links.weight(link) == weight
+  }
 
   @network.set_weight(link, weight)
 }
