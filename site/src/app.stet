@@ -5,11 +5,20 @@ import widgets/tooltips
 import ./inspector { Inspector }
 import ./keys
 import ./painting/easel { Easel }
+import ./rules/draft { Draft }
 import ./stage
 import ./studio
 import ./toolbar { Toolbar }
 import ./tour
 import ./traffic/board { Board }
+
+// No other edit deals the tokens afresh.
+claim never uses Draft.new except [
+  studio.open,
+  studio.begin_with,
+  studio.step_back,
+  studio.step_forward,
+]
 
 const halves = [Pane { label: "Traffic", least: 160 }, Pane { label: "Painting", least: 160 }]
 

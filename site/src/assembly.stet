@@ -5,7 +5,6 @@ import ./affine { Affine }
 import ./rules/draft { Draft }
 import ./rules/links { Link, StationId, Weight }
 import ./rules/network { Hue, Network, Station }
-import ./rules/trip { Trip }
 
 pub type Part = (Affine, Hue)
 
@@ -57,13 +56,15 @@ pub fn fitted(network: Network) -> Network {
   moved
 }
 
-// Follows one token for a while, and returns two corners of the box that it painted in.
+// Follows one position for a while, and returns two corners of the box that it painted in.
 pub fn bounds(network: Network) -> (Vec2, Vec2) {
-  var dice = random.new(1), trip = Trip(network.ids()[0]), at = Vec2.zero()
+  var dice = random.new(1), station = network.ids()[0], at = Vec2.zero()
   var low = at, high = at
   for hops in 0..6000 {
-    trip.hop(network.links, u32.wrap(dice.next()))
-    at = Affine.of_station(network, trip.to).apply(at)
+    exits = network.links.exits[station]
+    ticket = u32.wrap(dice.next()) % max(links.ticket_count(exits), 1)
+    station = links.exit_for(exits, ticket) else station
+    at = Affine.of_station(network, station).apply(at)
 
     // The token takes a while to find the picture.
     (low, high) = if hops < 100 { (at, at) } else { (low.min(at), high.max(at)) }

@@ -13,7 +13,9 @@ import ./words
 
 pub type Selection = nothing | station(StationId) | link(Link)
 
-var draft = Draft(Pattern.fern.network(), Pattern.fern.network())
+const first_draft = Draft(Pattern.fern.network(), Pattern.fern.network())
+
+var draft = first_draft
 pub var selection = Selection.nothing
 pub live network = @draft.network
 pub live pattern = Pattern.all.first_where(it => it.network() == @network)

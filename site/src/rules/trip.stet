@@ -1,5 +1,5 @@
-// Where a token is in the network. Other modules can only move it by `hop`, so it keeps to the
-// links whatever they do. This code runs on the GPU.
+// Where a token is in the network. A Trip only changes by `hop`, and package.stet lets no module
+// but moves.stet start a new one. This code runs on the GPU.
 import ./links { Links, StationId }
 
 // The token is on the link `from` one station `to` another, unless it `is_waiting` inside `to`.
