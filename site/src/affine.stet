@@ -58,3 +58,21 @@ fn to_point(at: Vec2) -> Point? {
 }
 
 fn to_coordinate(length: F32) -> Coordinate? { Coordinate.of(try (length * unit).round().to_int()) }
+
+// The floats put a position where its frame's whole numbers do, but for rounding. So they shrink
+// distances as the frame does. Tokens stay well within 100 of the middle.
+pub proof fn floats_follow_the_frame(source: Frame, at: Vec2) {
+  require at.x.abs() <= 100 and at.y.abs() <= 100
+
+  spec moved = Affine.from_frame(source).apply(at)
+  spec (x, y) = (F64(at.x), F64(at.y))
+  spec rounding = 1e-6 * (1 + x.abs() + y.abs())
+  claim (F64(moved.x) - precisely(source.center.x, source.across.x, source.down.x, x, y)).abs()
+    <= rounding
+  claim (F64(moved.y) - precisely(source.center.y, source.across.y, source.down.y, x, y)).abs()
+    <= rounding
+}
+
+spec fn precisely(center: Coordinate, across: Coordinate, down: Coordinate, x: F64, y: F64) -> F64 {
+  (F64(center) + F64(across) * x + F64(down) * y) / 10_000
+}

@@ -1,5 +1,6 @@
 import ./assembly
 import ./patterns { Pattern }
+import ./rules/frame { Frame, Point }
 import ./rules/links { Link }
 import ./rules/trip { Trip }
 
@@ -138,4 +139,33 @@ test "a removed station's tokens pass through the next, and the others keep thei
     corner = if token.trip.to == 0 { vec2(0, -0.866) } else { vec2(-1, 0.866) }
     expect (after - (if k % 3 == 1 { before.mix(corner, 0.5) } else { before })).length() < 1e-5
   }
+}
+
+fn lone_loop(center: Point, across: Point, down: Point) -> Network {
+  frame = Frame.checked(center, across, down) else panic("it's within the limit")
+  var network = Network(0, Station { frame, hue: 0 })
+  network.set_weight(Link { from: 0, to: 0 }, 1)
+  network
+}
+
+fn positions(swarm: Swarm) -> List<Vec2> { swarm.loads.items().map(load => load.mark.at) }
+
+test "a skewed station at the limit brings the tokens' own positions closer" {
+  // Its sides are only 70% long, but one diagonal is exactly 96%.
+  network =
+    lone_loop(Point { x: 0, y: 0 }, Point { x: -3_600, y: 6_000 }, Point { x: -6_000, y: 3_600 })
+  (before, after) = (positions(after_hops(network, 0)), positions(after_hops(network, 1)))
+  var most: F32 = 0
+  for k in 1..before.size {
+    most = max(most, (after[k] - after[k - 1]).length() / (before[k] - before[k - 1]).length())
+  }
+
+  expect 0.959 < most < 0.9601
+}
+
+test "positions settle, even if a station shrinks them least and shifts them most" {
+  set_time_limit(2m)
+  far = Point { x: 20_000, y: 20_000 }
+  swarm = after_hops(lone_loop(far, Point { x: 9_600, y: 0 }, Point { x: 0, y: 9_600 }), 120)
+  expect count_near(swarm, vec2(50, 50), 0.6) == 100_000
 }
