@@ -70,3 +70,32 @@ test "a link that's clicked can be weighted and cut" {
   tab.click("Cut")
   expect tab.texts(css(".weight"))[..4] == ["40", "1", "5", "40"]
 }
+
+// The dimmed stations, which the chart's names, the frames and the panel's buttons have to agree
+// on.
+fn dimmed(tab: BrowserTab) -> List<Text> {
+  names = tab.texts(css(".name.dimmed"))
+  expect tab.texts(css(".frame.dimmed text")).sorted() == names
+  expect tab.texts(css(".station.dimmed b")) == names
+  names
+}
+
+test "a station's name, frame and button are dimmed until there's a way back to it" {
+  tab = open_tab("/")
+  expect dimmed(tab) == []
+  tab.click("Migration")
+  expect dimmed(tab) == ["A", "B", "C"]
+  expect tab.is_visible("Traffic will leave A, B and C for good.")
+
+  // With an empty slot, a station's place in the list is no longer its id.
+  tab.click("Station A")
+  tab.click("Remove")
+  expect dimmed(tab) == ["B", "C"]
+
+  tab.click("Station E")
+  tab.type("Weight to B", "1")
+  tab.press("enter")
+  expect dimmed(tab) == []
+  tab.click("Undo")
+  expect dimmed(tab) == ["B", "C"]
+}
