@@ -65,7 +65,13 @@ fn shift(distance: Vec2) {
   reshape(shape => Affine { ..shape, center: shape.center + distance })
 }
 
-fn turn(by: Vec2) { reshape(shape => shape.turned(by)) }
+// Rounding can take a frame at the limit just past it, so that one gives up a little of its size.
+fn turn(by: Vec2) {
+  reshape(shape => {
+    turned = shape.turned(by)
+    if turned.to_frame() is none { shape.turned(by * 0.9998) } else { turned }
+  })
+}
 
 // Changes the chosen frame, unless it would no longer shrink.
 fn reshape(change: fn(Affine) -> Affine) {

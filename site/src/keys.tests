@@ -1,5 +1,9 @@
-import test_tabs { BrowserTab, css, open_tab }
+import test_tabs { BrowserTab, css, open_tab, wait }
 import ./browsing { stroke }
+import ./patterns
+import ./recipe
+import ./rules/links { Link }
+import ./traffic/chart { Chart }
 
 with test_tabs
 
@@ -46,4 +50,97 @@ test "the help explains the world, and lists the keys" {
   expect tab.is_visible("How it works") and tab.is_visible("Mirror it")
   tab.click("Close")
   expect not tab.is_visible("How it works")
+}
+
+// Opens a network whose chosen station has this frame: its center, and then its two sides.
+fn open_frame(numbers: [Int]) -> BrowserTab {
+  written = numbers.map(number => "{number}").join(".")
+  tab = open_tab("/?network=_{written}.90.0.1.0.0.0.0.0.0")
+  tab.click("Station B")
+  tab
+}
+
+fn chosen_frame(tab: BrowserTab) -> List<Int> {
+  wait(1s)
+  network = recipe.parse(tab.address().cut('=').1 else "") else panic("the address has a network")
+  frame = network.slots[1]?.frame else panic("B is still there")
+  [frame.center.x, frame.center.y, frame.across.x, frame.across.y, frame.down.x, frame.down.y]
+}
+
+test "keys move, turn, resize and mirror the chosen frame" {
+  tab = open_frame([1_000, 2_000, 5_100, 0, 0, 2_550])
+  results: [(Str, [Int; 6]); _] = [
+    ("left", [800, 2_000, 5_100, 0, 0, 2_550]),
+    ("right", [1_200, 2_000, 5_100, 0, 0, 2_550]),
+    ("up", [1_000, 1_800, 5_100, 0, 0, 2_550]),
+    ("down", [1_000, 2_200, 5_100, 0, 0, 2_550]),
+    ("[", [1_000, 2_000, 5_098, -153, 76, 2_549]),
+    ("]", [1_000, 2_000, 5_098, 153, -76, 2_549]),
+    ("-", [1_000, 2_000, 5_000, 0, 0, 2_500]),
+    ("=", [1_000, 2_000, 5_202, 0, 0, 2_601]),
+    ("m", [1_000, 2_000, -5_100, 0, 0, 2_550]),
+  ]
+
+  for (key, expected) in results {
+    tab.press(key)
+    expect chosen_frame(tab) == expected
+    tab.press("ctrl+z")
+    tab.click("Station B")
+  }
+}
+
+test "a key can't grow a frame past 96%, or move it out of reach" {
+  tab = open_frame([19_700, 0, 9_400, 0, 0, 9_400])
+  for key in ["=", "=", "=", "right", "right", "right"] { tab.press(key) }
+  expect chosen_frame(tab) == [19_900, 0, 9_588, 0, 0, 9_588]
+}
+
+test "a key can't grow a skewed frame whose diagonal is at the limit" {
+  tab = open_frame([0, 0, 6_000, 3_600, 3_600, 6_000])
+  tab.press("=")
+  expect chosen_frame(tab) == [0, 0, 6_000, 3_600, 3_600, 6_000]
+}
+
+test "keys turn a frame that's at the limit" {
+  tab = open_frame([0, 0, 9_600, 0, 0, 9_600])
+  for _ in 0..10 { tab.press("]") }
+
+  // That's 0.3 radians, give or take each press's rounding.
+  turned = chosen_frame(tab)
+  for k, exact in [0, 0, 9_171, 2_837, -2_837, 9_171] { expect (turned[k] - exact).abs() <= 10 }
+}
+
+test "keys flip the switches, and open the help" {
+  tab = open_tab("/")
+  tab.press("s")
+  expect tab.is_checked("Slow motion") and tab.is_checked("Frames")
+  tab.press("f")
+  expect tab.is_checked("Slow motion") and not tab.is_checked("Frames")
+  tab.press("?")
+  expect tab.is_visible("How it works")
+}
+
+test "keys make up a pattern, and undo and redo that" {
+  tab = open_tab("/")
+  fern = tab.texts(css(".weight"))
+  tab.press("n")
+  surprise = tab.texts(css(".weight"))
+  expect surprise != fern
+  tab.press("ctrl+z")
+  expect tab.texts(css(".weight")) == fern
+  tab.press("ctrl+shift+z")
+  expect tab.texts(css(".weight")) == surprise
+}
+
+test "Delete cuts the chosen link, but leaves a station alone while its weight is being typed" {
+  set_time_limit(2m)
+  tab = open_tab("/")
+  tab.click("Station A")
+  tab.press_in("Weight to B", "delete")
+  tab.type("Weight to B", "5")
+  expect tab.count(css(".name")) == 4
+
+  stroke(tab, "#board", [Chart(patterns.fern()).arc(Link { from: 0, to: 1 }).point(0.5)])
+  tab.press("delete")
+  expect tab.texts(css(".weight"))[..4] == ["40", "1", "5", "40"]
 }
