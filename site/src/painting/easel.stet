@@ -57,6 +57,11 @@ fn lift(event: PointerEvent) {
   if @drag.take() is none and was_click { studio.select(:nothing) }
 }
 
+fn cancel(event: PointerEvent) {
+  @pointers.cancel(event)
+  @drag = none
+}
+
 live caption: Text = if @drag?.is_at_limit == true {
   "A station has to shrink what it's given, so its frame stops here."
 } else if lens.is_close_up {
@@ -82,7 +87,7 @@ pub view Easel() {
       on.pointerdown={press(event)}
       on.pointermove={move(event)}
       on.pointerup={lift(event)}
-      on.pointercancel={lift(event)}
+      on.pointercancel={cancel(event)}
       on.wheel.prevent={lens.follow(gestures.wheel(event, always_zooms: true), event)}
     >
       // In a close-up the frames would cover everything, and leave nothing to pan by.

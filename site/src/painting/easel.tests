@@ -1,4 +1,4 @@
-import test_tabs { css, open_tab }
+import test_tabs { BrowserTab, css, open_tab }
 import ../browsing { brightness, look_after, open_with_gpu, paint_at, stroke }
 
 with test_tabs
@@ -52,4 +52,77 @@ test "the frames can be hidden" {
   expect tab.texts(css(".frame text")).sorted() == ["A", "B", "C", "D"]
   tab.click("Frames")
   expect tab.count(css(".frame")) == 0
+}
+
+fn open_triangle() -> BrowserTab {
+  tab = open_tab("/")
+  tab.click("Triangle")
+  tab
+}
+
+// Puts down a finger at the start of each path, and then slides them to the ends.
+fn slide_fingers(tab: BrowserTab, paths: [(Vec2, Vec2)]) {
+  for k, (start, _) in paths {
+    tab.finger_down(css("#easel"), start.x, start.y, finger: k + 1)
+  }
+
+  for k, (_, end) in paths { tab.finger_move(css("#easel"), end.x, end.y, finger: k + 1) }
+  for finger in 1..=paths.size { tab.finger_up(finger) }
+}
+
+// Whether A's frame has this top left corner and width, in the units of the <svg>.
+fn shows_first_frame(tab: BrowserTab, corner: Vec2, width: F32) -> Bool {
+  (easel, box) = (tab.bounding_box(css("#easel")), tab.bounding_boxes(css(".edge"))[0])
+  scale = 230 / F32(min(easel.width, easel.height))
+  offset = vec2(F32(box.x - easel.x - easel.width / 2), F32(box.y - easel.y - easel.height / 2))
+  (offset * scale - corner).length() < 1 and (F32(box.width) * scale - width).abs() < 1
+}
+
+test "a pinch keeps the picture under both fingers, and moves no frame that they land on" {
+  set_time_limit(2m)
+  tab = open_triangle()
+  expect shows_first_frame(tab, vec2(-50, -93.3), 100)
+
+  // The fingers land on C and B, and end up half again as far apart.
+  slide_fingers(tab, [(vec2(-20, 40), vec2(-20, 50)), (vec2(20, 40), vec2(40, 50))])
+  expect shows_first_frame(tab, vec2(-65, -150), 150)
+  expect tab.attribute("Triangle", "aria-pressed") == "true"
+
+  slide_fingers(tab, [(vec2(-20, 50), vec2(-20, 40)), (vec2(40, 50), vec2(20, 40))])
+  expect shows_first_frame(tab, vec2(-50, -93.3), 100)
+}
+
+test "a pinch goes on when the frames under it are put away, and leaves no finger behind" {
+  set_time_limit(2m)
+  tab = open_triangle()
+  slide_fingers(tab, [(vec2(-10, 40), vec2(-40, 40)), (vec2(10, 40), vec2(40, 40))])
+  expect tab.count(css(".frame")) == 0
+  slide_fingers(tab, [(vec2(-40, 40), vec2(-10, 40)), (vec2(40, 40), vec2(10, 40))])
+  expect shows_first_frame(tab, vec2(-50, -93.3), 100)
+
+  // One finger drags a frame again.
+  slide_fingers(tab, [(vec2(0, -40), vec2(30, -40))])
+  expect shows_first_frame(tab, vec2(-20, -93.3), 100)
+  expect tab.attribute("Triangle", "aria-pressed") == "false"
+}
+
+test "a pinch stops zooming out at a quarter of the size" {
+  set_time_limit(2m)
+  tab = open_triangle()
+  before = tab.bounding_boxes(css(".edge"))[0].width
+  slide_fingers(tab, [(vec2(-100, 0), vec2(-10, 0)), (vec2(100, 0), vec2(10, 0))])
+  expect 0.245 < tab.bounding_boxes(css(".edge"))[0].width / before < 0.255
+  expect tab.is_disabled("Zoom out")
+}
+
+test "a tap on the paper lets go of the chosen station, but an interrupted touch doesn't" {
+  set_time_limit(2m)
+  tab = open_triangle()
+  tab.click("Station A")
+  tab.finger_down(css("#easel"), -90, -60)
+  tab.cancel_touch()
+  expect tab.count(css(".frame.selected")) == 1
+  tab.finger_down(css("#easel"), -90, -60)
+  tab.finger_up()
+  expect tab.count(css(".frame.selected")) == 0
 }
