@@ -46,7 +46,7 @@ pub fn press(event: KeyEvent) {
     :down => shift(vec2(0, 0.02))
     :turn_left => turn(direction(-0.03))
     :turn_right => turn(direction(0.03))
-    :shrink => turn(vec2(1 / 1.02, 0))
+    :shrink => shrink()
     :grow => turn(vec2(1.02, 0))
     :mirror => reshape(shape => Affine { ..shape, across: -shape.across })
     :help => show_help()
@@ -71,6 +71,11 @@ fn turn(by: Vec2) {
     turned = shape.turned(by)
     if turned.to_frame() is none { shape.turned(by * 0.9998) } else { turned }
   })
+}
+
+// This stops at 1% of the canvas. Much smaller, and a step back up would be lost in rounding.
+fn shrink() {
+  reshape(shape => if shape.scale() > 0.01 { shape.turned(vec2(1 / 1.02, 0)) } else { shape })
 }
 
 // Changes the chosen frame, unless it would no longer shrink.

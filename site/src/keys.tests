@@ -110,6 +110,14 @@ test "keys turn a frame that's at the limit" {
   for k, exact in [0, 0, 9_171, 2_837, -2_837, 9_171] { expect (turned[k] - exact).abs() <= 10 }
 }
 
+test "a frame that a key has shrunk as far as it will go can be grown again" {
+  tab = open_frame([0, 0, 120, 0, 0, 120])
+  for _ in 0..90 { tab.press("-") }
+  expect chosen_frame(tab) == [0, 0, 100, 0, 0, 100]
+  tab.press("=")
+  expect chosen_frame(tab) == [0, 0, 102, 0, 0, 102]
+}
+
 test "keys flip the switches, and open the help" {
   tab = open_tab("/")
   tab.press("s")
