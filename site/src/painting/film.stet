@@ -65,12 +65,16 @@ pub fn Film.develop(edit self) {
   (average, fresh, rounds) = (@average, @fresh, F32(max(@rounds, 1)))
   @spare.redraw(transparent, (edit pass) => pass.fill_with_alpha(:replace, pixel => {
     (x, y) = (pixel.column(), pixel.row())
-    average.load(x, y).mix(finite(fresh.load(x, y)) / rounds, share)
+    blend(average.load(x, y), fresh.load(x, y), rounds, share)
   }))
 
   swap(edit @average, edit @spare)
   @rounds = 0
   @still_frames += 1
+}
+
+fn blend(average: Rgba, fresh: Rgba, rounds: F32, share: F32) -> Rgba {
+  average.mix(finite(fresh) / rounds, share)
 }
 
 // If every token stamps the same pixel, a 16-bit float may overflow, and infinity would never fade.
