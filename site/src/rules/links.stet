@@ -18,7 +18,10 @@ pub fn Links.weight(self, link: Link) -> Weight { @exits[link.from][link.to] }
 
 pub fn Links.joins(self, from: StationId, to: StationId) -> Bool { @exits[from][to] > 0 }
 
+// These are the links that the page shows, so none that tokens take may be missing.
 pub fn Links.drawn(self) -> List<Link> {
+  claim every link: Link { result.has(link) == (@weight(link) > 0) }
+
   var found = List<Link>()
   for from in 0..most_stations {
     for to in 0..most_stations {
