@@ -71,8 +71,7 @@ test "a link that's clicked can be weighted and cut" {
   expect tab.texts(css(".weight"))[..4] == ["40", "1", "5", "40"]
 }
 
-// The dimmed stations, which the chart's names, the frames and the panel's buttons have to agree
-// on.
+// The chart's names, the frames and the panel's buttons have to agree on which are dimmed.
 fn dimmed(tab: BrowserTab) -> List<Text> {
   names = tab.texts(css(".name.dimmed"))
   expect tab.texts(css(".frame.dimmed text")).sorted() == names

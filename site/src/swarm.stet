@@ -47,6 +47,9 @@ pub fn Swarm.catch_up(edit self, draft: Draft) {
   proved require @is_in(draft.start)
   claim @is_in(draft.network)
   claim if draft.orders.is_empty() { moves.is_standstill(old @tokens.items(), @tokens.items()) }
+  claim if draft.orders[..] is [:evacuate(station, ways_out, _)] {
+    moves.is_evacuation(old @tokens.items(), @tokens.items(), station, ways_out)
+  }
 
   for done, order in draft.orders {
     invariant every token in @tokens.items() {

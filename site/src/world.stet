@@ -45,6 +45,7 @@ pub fn World.aim(edit self, canvas: HTMLCanvasElement, network: Network, sight: 
 pub fn World.step(edit self, swayed: Network, seconds: F32, is_slow: Bool) {
   proved require @has_lost_no_token() and swayed.links == @network.links
   claim @network == old @network and @has_lost_no_token()
+  claim before Swarm.hop(_, followed) { followed.links == old @network.links }
 
   hops = @pace.advance(seconds, is_slow)
   if @pace.is_racing { @race(swayed, hops, seconds) } else { @glide(swayed, hops) }
