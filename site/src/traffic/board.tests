@@ -1,4 +1,6 @@
+import shading { vec2 }
 import test_tabs { css, open_tab }
+import ../patterns { Pattern }
 
 with test_tabs
 
@@ -11,4 +13,25 @@ test "a second finger doesn't cut the links between the two" {
   tab.finger_up(1)
   tab.finger_up(2)
   expect tab.count(css(".weight")) == 16
+}
+
+test "fingers that stay where they land neither cut a link nor draw one" {
+  set_time_limit(5m)
+  tab = open_tab("/")
+  tab.click("Migration")
+
+  // No link joins these two stations, and several lie between the two corners.
+  chart = Chart(Pattern.migration.network())
+  places = [chart.centers[0], chart.centers[4], vec2(-95, 95), vec2(95, -95)]
+  for first in places {
+    for second in places {
+      for k, at in [first, second] { tab.finger_down(css("#board"), at.x, at.y, finger: k + 1) }
+      for k, at in [first, second] {
+        tab.finger_move(css("#board"), at.x + 2, at.y, finger: k + 1)
+      }
+
+      for finger in 1..=2 { tab.finger_up(finger) }
+      expect tab.attribute("Migration", "aria-pressed") == "true"
+    }
+  }
 }
