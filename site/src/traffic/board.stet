@@ -10,8 +10,8 @@ import ./chart { Arc, Chart }
 import ./scene { whole_chart }
 
 // A stroke from a station draws a link, and one from anywhere else cuts the links that it crosses.
-// It's only a click until it `has_moved`.
-data Stroke { station: StationId?, start: Vec2, end: Vec2, has_moved: Bool = false }
+// It's only a click until it `has_moved`, and it follows only the `pointer` that began it.
+data Stroke { pointer: Int, station: StationId?, start: Vec2, end: Vec2, has_moved: Bool = false }
 
 const click_slack = 4
 
@@ -27,13 +27,20 @@ fn thing_at(at: Vec2) -> Selection {
   if @layout.link_at(studio.network, at) is some(link) { :link(link) } else { :nothing }
 }
 
-fn press(at: Vec2) {
-  @stroke = Stroke { station: @layout.station_at(studio.network, at), start: at, end: at }
+// A second finger ends the stroke, so that trying to pinch changes nothing.
+fn press(event: PointerEvent) {
+  if event.button != 0 { return }
+  if @stroke.take() is some(held) and held.pointer != event.id { return }
+  at = whole_chart.under(event)
+  station = @layout.station_at(studio.network, at)
+  @stroke = Stroke { pointer: event.id, station, start: at, end: at }
 }
 
-fn move(at: Vec2) {
+fn move(event: PointerEvent) {
+  at = whole_chart.under(event)
   @hovered = thing_at(at)
   held = @stroke else return
+  if held.pointer != event.id { return }
   if held.station is some(id) {
     @stroke = Stroke { ..held, end: at, has_moved: held.has_moved or @hovered != :station(id) }
   } else if held.has_moved or (at - held.start).length() > click_slack {
@@ -42,8 +49,10 @@ fn move(at: Vec2) {
   }
 }
 
-fn lift(at: Vec2) {
+fn lift(event: PointerEvent) {
   held = @stroke.take() else return
+  if held.pointer != event.id { return }
+  at = whole_chart.under(event)
   if not held.has_moved {
     studio.select(thing_at(at))
   } else if held.station is some(from) and thing_at(at) is :station(to) {
@@ -64,9 +73,9 @@ pub view Board() {
       viewBox="-104 -104 208 208"
       aria-hidden="true"
       class.pointing={@hovered != :nothing}
-      on.pointerdown={if event.button == 0 { press(whole_chart.under(event)) }}
-      on.pointermove={move(whole_chart.under(event))}
-      on.pointerup={lift(whole_chart.under(event))}
+      on.pointerdown={press(event)}
+      on.pointermove={move(event)}
+      on.pointerup={lift(event)}
       on.pointercancel={@stroke = none}
       on.pointerleave={@hovered = :nothing}
     >

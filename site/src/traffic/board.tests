@@ -35,3 +35,17 @@ test "fingers that stay where they land neither cut a link nor draw one" {
     }
   }
 }
+
+test "one finger cuts a link, even after a pinch" {
+  set_time_limit(2m)
+  tab = open_tab("/")
+  for finger in 1..=2 {
+    tab.finger_down(css("#board"), F32(finger) * 5, 0, finger: finger)
+  }
+
+  for finger in 1..=2 { tab.finger_up(finger) }
+  tab.finger_down(css("#board"), 0, -95)
+  tab.finger_move(css("#board"), 0, -35)
+  tab.finger_up()
+  expect tab.count(css(".weight")) == 14
+}
