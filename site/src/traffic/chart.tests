@@ -28,3 +28,10 @@ test "every station and link can be pointed at" {
 
   expect chart.link_at(network, vec2(99, 99)) is none
 }
+
+test "a quick swipe cuts a loop, even if one step goes in and out of it" {
+  network = fully_linked(3)
+  chart = Chart(network)
+  (from, to) = (chart.loop_center(0) + vec2(-12, -8), chart.loop_center(0) + vec2(12, -8))
+  expect chart.links_across(network, from, to) == [Link { from: 0, to: 0 }]
+}
