@@ -95,10 +95,18 @@ pub fn Arc.locate(self, at: Vec2) -> Vec2 {
 
 pub fn Arc.distance(self, at: Vec2) -> F32 { (at - @point(clamp(@locate(at).x, 0, 1))).length() }
 
-// Whether a short step of the pointer goes from one side of the arc to the other.
+// Whether a step of the pointer crosses the arc. Its line meets the arc's circle twice or not at
+// all, at equal distances from where it's nearest the center.
 fn Arc.is_crossed(self, from: Vec2, to: Vec2) -> Bool {
-  (before, after) = (@locate(from).y, @locate(to).y)
-  (before < 0) != (after < 0) and 0 <= @locate(from.mix(to, before / (before - after))).x <= 1
+  step = to - from
+  if step == Vec2.zero() { return false }
+  nearest = (@center - from).dot(step) / step.length_squared()
+  room = @radius * @radius - (from.mix(to, nearest) - @center).length_squared()
+  if room < 0 { return false }
+  aside = (room / step.length_squared()).sqrt()
+  [nearest - aside, nearest + aside].any(share => {
+    0 <= share <= 1 and 0 <= @locate(from.mix(to, share)).x <= 1
+  })
 }
 
 fn angle_of(toward: Vec2) -> F32 { toward.y.atan2(toward.x) }
