@@ -216,3 +216,18 @@ test "random clicks, keys and reloads don't break the page" {
   set_time_limit(20m)
   open_tab("/").run_random_steps(80)
 }
+
+test "Undo back to a network with a dead end leaves nothing of the fern" {
+  set_time_limit(20m)
+  tab = open_with_gpu()
+  tab.click("Triangle")
+  for to in 0..3 { cut(tab, 2, to) }
+  tab.click("Fern")
+  wait(5s)
+  tab.click("Undo")
+  look_after(tab, 2s)
+
+  // Every token ends up at C, and the fern's gold leaflet was outside C's frame.
+  expect brightness(paint_at(tab, 0.36, 0.55)) < 30
+  expect brightness(paint_at(tab, -0.38, 0.22)) > 80
+}
