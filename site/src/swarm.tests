@@ -169,3 +169,28 @@ test "positions settle, even if a station shrinks them least and shifts them mos
   swarm = after_hops(lone_loop(far, Point { x: 9_600, y: 0 }, Point { x: 0, y: 9_600 }), 120)
   expect count_near(swarm, vec2(50, 50), 0.6) == 100_000
 }
+
+// Three small stations, of which any may have no link out.
+fn with_dead_ends(is_dead_end: [Bool]) -> Network {
+  parts = patterns.ring(3, Affine.square(vec2(0, -0.7), 0.1), 0)
+  assembly.assemble(parts, (from, _) => if is_dead_end[from] { 0 } else { 1 })
+}
+
+test "a new run's picture soon owes nothing to the last, and lies in the new frames" {
+  set_time_limit(2m)
+  network = with_dead_ends([each(false, true), each(false, true), each(false, true)])
+
+  // Both swarms take as many hops, so they roll the same numbers.
+  pictures = [patterns.fern(), patterns.triangle()].map(earlier => {
+    var swarm = after_hops(earlier, 2)
+    swarm.catch_up(Draft(earlier, network))
+    for _ in 0..4 { swarm.hop(network) }
+    swarm.tokens.items()[..300].map(token => (token.trip.to, swarm.load_of(token).mark))
+  })
+
+  for k, (id, mark) in pictures[0] {
+    other = pictures[1][k].1
+    expect (mark.at - other.at).length() < 0.001 and (mark.tint - other.tint).length() < 0.001
+    expect (mark.at - Affine.of_station(network, id).center).max_abs_component() < 0.101
+  }
+}
