@@ -9,7 +9,7 @@ pub fn name(id: StationId) -> Text { names[id] }
 
 // Tells of the stations that collect tokens and those that lose them. It's empty if there are none.
 pub fn forecast(network: Network) -> Text {
-  dead_ends = network.ids().filter(id => links.ticket_count(network.links.exits[id]) == 0)
+  dead_ends = network.dead_ends()
   dimmed = network.ids().filter(id => reach.is_transient(network.links, id))
   var sentences = List<Text>()
   if not dimmed.is_empty() {

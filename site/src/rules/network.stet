@@ -37,6 +37,11 @@ pub fn Network.ids(self) -> List<StationId> {
   found
 }
 
+// The stations that have no link out.
+pub fn Network.dead_ends(self) -> List<StationId> {
+  @ids().filter(id => links.ticket_count(@links.exits[id]) == 0)
+}
+
 pub fn Network.free_slot(self) -> StationId? { StationId.of(try @slots.find(none)) }
 
 // Adds a station, or replaces the one in that slot.
