@@ -42,3 +42,9 @@ test "the painting can be saved as a picture" {
   // A blank picture would be only a few kilobytes.
   expect file.name == "hops.png" and file.body[1..4] == "PNG".bytes and file.body.size > 40_000
 }
+
+test "an address that's cut short after a station is refused" {
+  stations = recipe.write(Pattern.fern.network()).split('_').list().map(slot => "{slot}")
+  tab = open_tab("/?network={stations[..2].join("_")}")
+  expect tab.is_visible("The network in this address couldn't be read.")
+}
