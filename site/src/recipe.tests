@@ -1,3 +1,4 @@
+import ./patterns
 import ./surprise
 
 test "a network comes back as it was, even with an empty slot" (seed: u32) {
@@ -18,4 +19,20 @@ test "text that breaks a rule is refused" {
   expect parse("{good}.0") is none
   expect parse("________{good}") is none
   expect parse("") is none
+}
+
+// Empty slots at the end may be missing, since a message can lose an address's last underscores.
+test "text is only accepted if the network has all that it says" (rows: [[Bool; 3]?; 3]) {
+  slots = rows.map(row => {
+    weights = (row else return "").map(is_linked => if is_linked { "7" } else { "0" })
+    "0.0.5000.0.0.5000.90.{weights.join(".")}.0.0.0.0.0"
+  })
+
+  text = slots.join("_")
+  if parse(text) is some(network) { expect write(network) == "{text}_____" }
+}
+
+test "an address may lose the underscores at its end" {
+  text = write(patterns.fern())
+  expect text.ends_with(".0____") and parse(text.first_bytes(text.size - 4)) == patterns.fern()
 }
