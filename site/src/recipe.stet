@@ -18,7 +18,7 @@ fn write_slot(network: Network, id: StationId) -> Text {
 }
 
 // Returns none if the text is damaged, or has a station that doesn't shrink. A link to an empty
-// slot is left out.
+// slot is damage too, since it shows that a station has gone missing.
 pub fn parse(text: Str) -> Network? {
   var rows = List<(StationId, List<Int>)>()
   for id, slot in text.split('_').list() {
@@ -30,6 +30,7 @@ pub fn parse(text: Str) -> Network? {
   for (id, numbers) in rows { network.put(id, try to_station(numbers)) }
   for (from, numbers) in rows {
     for to, weight in numbers[first_weight..] {
+      if weight != 0 and not network.has(to) { return none }
       network.set_weight(Link { from, to }, try Weight.of(weight))
     }
   }
