@@ -48,3 +48,15 @@ test "an address that's cut short after a station is refused" {
   tab = open_tab("/?network={stations[..2].join("_")}")
   expect tab.is_visible("The network in this address couldn't be read.")
 }
+
+test "a change that's made just before the tour starts outlasts a reload" {
+  tab = open_tab("/")
+  tab.click("Dragon")
+  tab.click("Station A")
+  wait(1s)
+  tab.type("Weight to B", "7")
+  tab.click("Tour")
+  wait(5s)
+  tab.reload()
+  expect tab.texts(css(".weight")) == ["1", "7", "1", "1"]
+}
