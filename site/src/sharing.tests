@@ -60,3 +60,20 @@ test "a change that's made just before the tour starts outlasts a reload" {
   tab.reload()
   expect tab.texts(css(".weight")) == ["1", "7", "1", "1"]
 }
+
+test "an edit reaches the address, whichever switch follows it and however soon" {
+  tab = open_tab("/")
+  tab.click("Dragon")
+  wait(each(0ms, 250ms, 499ms, 1s))
+  tab.click(settings.Switch.all[each(0..settings.Switch.all.size)].label)
+  wait(1s)
+  expect tab.address() == "/?network={recipe.write(Pattern.dragon.network())}"
+}
+
+test "the tour's own patterns stay out of the address" {
+  set_time_limit(5m)
+  tab = open_with_gpu(is_touring: true)
+  tab.set_frame_rate(1)
+  wait(16s)
+  expect tab.is_visible(Pattern.triangle.caption) and tab.address() == "/"
+}
