@@ -17,10 +17,17 @@ task open_from_address {
   }
 }
 
-// Browsers limit how often the address may change, so this waits for a drag to pause.
 task keep_in_address {
   run while not settings.is_on(:tour)
   restart on studio.network
+
+  update_address_soon()
+}
+
+// Browsers limit how often the address may change, so this waits for a drag to pause. It's an
+// action so that it still finishes if the tour starts meanwhile.
+action update_address_soon() {
+  restart if running
 
   await sleep(500ms)
   update_address()
