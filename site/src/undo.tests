@@ -1,0 +1,36 @@
+// What one step of Undo takes back.
+import test_tabs { BrowserTab, css, open_tab }
+
+with test_tabs
+
+fn open_triangle() -> BrowserTab {
+  tab = open_tab("/")
+  tab.click("Triangle")
+  tab.click("Station A")
+  tab
+}
+
+fn shows_triangle(tab: BrowserTab) -> Bool { tab.attribute("Triangle", "aria-pressed") == "true" }
+
+fn hold(tab: BrowserTab, key: Str, repeats: Int) {
+  tab.key_down(key)
+  for _ in 0..repeats { tab.key_repeat(key) }
+  tab.key_up(key)
+}
+
+// Undo has room for a thousand steps.
+test "holding a key for forty seconds doesn't push earlier work out of Undo" {
+  set_time_limit(2m)
+  tab = open_triangle()
+  hold(tab, "]", 1_200)
+  tab.click("Undo")
+  expect shows_triangle(tab)
+}
+
+test "undoing a new station keeps the weight that was typed before it" {
+  tab = open_triangle()
+  tab.type("Weight to B", "7")
+  tab.click("Add a station")
+  tab.click("Undo")
+  expect tab.texts(css(".weight"))[..3] == ["1", "7", "1"]
+}
