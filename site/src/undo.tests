@@ -34,3 +34,32 @@ test "undoing a new station keeps the weight that was typed before it" {
   tab.click("Undo")
   expect tab.texts(css(".weight"))[..3] == ["1", "7", "1"]
 }
+
+type Gesture = type_weight | hold_turn | hold_color | click_add | hold_surprise
+
+fn make(tab: BrowserTab, gesture: Gesture, field: Str) {
+  match gesture {
+    :type_weight => tab.type(field, "7")
+    :hold_turn => hold_in(tab, "Station A", "]")
+    :hold_color => hold_in(tab, "Color", "right")
+    :click_add => tab.click("Add a station")
+    :hold_surprise => hold_in(tab, "Station A", "n")
+  }
+}
+
+fn hold_in(tab: BrowserTab, target: Str, key: Str) {
+  tab.focus(target)
+  hold(tab, key, 3)
+}
+
+test "any two gestures are two steps of Undo" {
+  tab = open_triangle()
+  (first, second) = (Gesture.all[each(0..Gesture.all.size)], Gesture.all[each(0..Gesture.all.size)])
+  make(tab, first, "Weight to B")
+  if first == :hold_surprise { tab.click("Station A") }
+  make(tab, second, "Weight to C")
+  tab.click("Undo")
+  expect not shows_triangle(tab)
+  tab.click("Undo")
+  expect shows_triangle(tab)
+}
