@@ -37,15 +37,18 @@ fn begin_gesture() {
   studio.checkpoint()
 }
 
+// A key that's held down is one gesture, however often it repeats.
+fn press_key(event: KeyEvent) {
+  if not event.repeat { begin_gesture() }
+  keys.press(event)
+}
+
 view Page() {
   <div
     class="app dark"
     on.pointerdown={begin_gesture()}
     on.wheel={tour.stop()}
-    on.keydown={
-      begin_gesture()
-      keys.press(event)
-    }
+    on.keydown={press_key(event)}
   >
     <Toolbar/>
     if stage.has_gpu == false { <p class="alert danger">"This page needs WebGPU."</p> }

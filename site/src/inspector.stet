@@ -10,11 +10,7 @@ import ./words { name }
 pub view Inspector() {
   <section class="inspector" aria-label="Stations and links">
     <Census/>
-    // The arrow keys would move a frame too, if the page heard them.
-    <div
-      class="controls"
-      on.keydown={if event.key.starts_with("Arrow") { event.stop_propagation() }}
-    >
+    <div class="controls" on.keydown={keep_arrows(event)}>
       match studio.selection {
         :nothing => <Hints/>
         :link(link) => <LinkControls link={link}/>
@@ -24,6 +20,13 @@ pub view Inspector() {
       }
     </div>
   </section>
+}
+
+// The arrow keys would move a frame too, if the page heard them. So their steps of Undo begin here.
+fn keep_arrows(event: KeyEvent) {
+  if not event.key.starts_with("Arrow") { return }
+  event.stop_propagation()
+  if not event.repeat { studio.checkpoint() }
 }
 
 view Census() {
@@ -98,6 +101,8 @@ view StationControls(id: StationId, station: Station) {
           aria-label="Weight to {name(to)}"
           value={studio.network.links.weight(link)}
           on.change={studio.set_weight(link, value)}
+          // A click elsewhere confirms the weight, but only after that click's gesture has begun.
+          on.blur={studio.checkpoint()}
         />
       </label>
     }

@@ -36,7 +36,7 @@ pub fn press(event: KeyEvent) {
   match @listener.press(event, commands) else return {
     :undo => studio.step_back()
     :redo => studio.step_forward()
-    :surprise => studio.open_surprise()
+    :surprise => if not event.repeat { studio.open_surprise() }
     :slow_motion => settings.flip(:slow_motion)
     :frames => settings.flip(:frames)
     :delete => delete_selection()
