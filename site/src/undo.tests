@@ -63,3 +63,15 @@ test "any two gestures are two steps of Undo" {
   tab.click("Undo")
   expect shows_triangle(tab)
 }
+
+test "Undo in the middle of a drag doesn't put the frame into another network" {
+  set_time_limit(2m)
+  tab = open_triangle()
+  tab.point_at(css("#easel"), 0, -40)
+  tab.pointer_down()
+  tab.press("ctrl+z")
+  tab.point_at(css("#easel"), 20, -40)
+  tab.pointer_up()
+  tab.click("Undo")
+  expect shows_triangle(tab)
+}
