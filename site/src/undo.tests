@@ -1,5 +1,6 @@
 // What one step of Undo takes back.
-import test_tabs { BrowserTab, css, open_tab }
+import shading { vec2 }
+import test_tabs { BrowserTab, css, open_tab, wait }
 
 with test_tabs
 
@@ -74,4 +75,30 @@ test "Undo in the middle of a drag doesn't put the frame into another network" {
   tab.pointer_up()
   tab.click("Undo")
   expect shows_triangle(tab)
+}
+
+// Drags a frame or swipes across links, with a key pressed halfway. Returns the address that has
+// the result, and whether one Undo took it all back.
+fn drag_with_key(svg: Str, key: Str?) -> (Text, Bool) {
+  tab = open_triangle()
+  start = if svg == "#easel" { vec2(0, -40) } else { vec2(-60, -95) }
+  tab.point_at(css(svg), start.x, start.y)
+  tab.pointer_down()
+  tab.point_at(css(svg), 20, -60)
+  if key is some(pressed) { tab.press(pressed) }
+  tab.point_at(css(svg), 30, 30)
+  tab.pointer_up()
+  wait(1s)
+  address = tab.address()
+  tab.click("Undo")
+  is_undone = shows_triangle(tab)
+  tab.close()
+  (address, is_undone)
+}
+
+test "no key changes what a drag does, or splits it into two steps" {
+  set_time_limit(5m)
+  svg = each("#easel", "#board")
+  (plain, _) = drag_with_key(svg, none)
+  for key in ["ctrl+z", "n", "delete", "]", "x"] { expect drag_with_key(svg, key) == (plain, true) }
 }
