@@ -37,8 +37,11 @@ fn begin_gesture() {
   studio.checkpoint()
 }
 
-// A key that's held down is one gesture, however often it repeats.
 fn press_key(event: KeyEvent) {
+  // A drag has to end in the network that it began in.
+  if easel.is_dragging or board.is_stroking { return }
+
+  // A key that's held down is one gesture, however often it repeats.
   if not event.repeat { begin_gesture() }
   keys.press(event)
 }

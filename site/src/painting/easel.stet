@@ -25,6 +25,7 @@ data Drag {
 
 var drag: Drag? = none
 var pointers = gestures.Pointers()
+pub live is_dragging = @drag is not none
 
 fn grab(id: StationId, grip: Grip) {
   station = studio.network.slots[id] else return

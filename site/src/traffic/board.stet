@@ -20,6 +20,7 @@ const most_labels = 16
 
 var stroke: Stroke? = none
 var hovered = Selection.nothing
+pub live is_stroking = @stroke is not none
 live layout = Chart(studio.network)
 
 fn thing_at(at: Vec2) -> Selection {
