@@ -1,4 +1,4 @@
-import test_tabs { css, wait }
+import test_tabs { BrowserTab, css, wait }
 import ./browsing { brightness, look_after, open_with_gpu, paint_at }
 
 with test_tabs
@@ -28,4 +28,24 @@ test "the breeze blows the fern's tip across the paper" {
   look_after(tab, 2s)
   expect brightness(paint_at(tab, 0.33, -0.75)) < 45
   expect brightness(paint_at(tab, 0.5, -0.57)) > 100
+}
+
+// Makes a network of one's own, and leaves the tour running in a hidden tab, which draws no frames.
+fn tour_after_edit(time: Duration) -> BrowserTab {
+  tab = open_with_gpu()
+  tab.click("Station B")
+  tab.click("Remove")
+  tab.click("Tour")
+  tab.hide()
+  wait(time)
+  tab.show()
+  tab
+}
+
+// Undo has room for a thousand steps, and four hours is more patterns than that.
+test "a network can be got back after four hours of the tour" {
+  set_time_limit(20m)
+  tab = tour_after_edit(4h)
+  for _ in 0..2 { tab.click("Undo") }
+  expect tab.texts(css(".name")) == ["A", "C", "D"]
 }
