@@ -38,6 +38,7 @@ fn tour_after_edit(time: Duration) -> BrowserTab {
   tab.click("Tour")
   tab.hide()
   wait(time)
+  tab.set_frame_rate(1)
   tab.show()
   tab
 }
@@ -48,4 +49,21 @@ test "a network can be got back after four hours of the tour" {
   tab = tour_after_edit(4h)
   for _ in 0..2 { tab.click("Undo") }
   expect tab.texts(css(".name")) == ["A", "C", "D"]
+}
+
+test "however long the tour has run, Undo goes to its last pattern, and then to before it" {
+  set_time_limit(20m)
+  count = each(1..=5)
+  tab = tour_after_edit(stay * count + 1s)
+  shown = tab.bounding_boxes(css(".edge"))
+  if count > 1 {
+    tab.click("Undo")
+    expect tab.bounding_boxes(css(".edge")) != shown
+    expect tab.texts(css(".name")) != ["A", "C", "D"]
+  }
+
+  tab.click("Undo")
+  expect tab.texts(css(".name")) == ["A", "C", "D"]
+  tab.click("Undo")
+  expect tab.is_visible(Pattern.fern.caption) and tab.is_disabled("Undo")
 }
