@@ -99,6 +99,9 @@ pub fn checkpoint() {
   if @network != @at_checkpoint { @history.record(replace(edit @at_checkpoint, @network)) }
 }
 
+// Undo will skip the network that the latest change began from.
+pub fn forget_checkpoint() { @at_checkpoint = @network }
+
 pub fn step_back() {
   checkpoint()
   if @history.undo(edit @at_checkpoint) { return_to_checkpoint() }

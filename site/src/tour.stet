@@ -16,6 +16,7 @@ task keep_still_if_asked {
 task show_patterns {
   run while settings.is_on(:tour) and stage.has_gpu == true
 
+  var shown = 0
   loop {
     await sleep(stay)
     next = next_pattern()
@@ -24,7 +25,11 @@ task show_patterns {
       await sleep(stay / 2)
     }
 
+    // Undo keeps only the pattern that has just gone by, or a long tour would fill it and push out
+    // the person's own work.
+    if shown >= 2 { studio.forget_checkpoint() }
     if next is some(pattern) { studio.open(pattern.network()) } else { studio.open_surprise() }
+    shown += 1
   }
 }
 
