@@ -152,3 +152,38 @@ test "Delete cuts the chosen link, but leaves a station alone while its weight i
   tab.press("delete")
   expect tab.texts(css(".weight"))[..4] == ["40", "1", "5", "40"]
 }
+
+test "keys stretch and skew the chosen frame, as its square knobs do" {
+  tab = open_frame([1_000, 2_000, 5_100, 0, 0, 2_550])
+  results: [(Str, [Int; 6]); _] = [
+    (",", [1_000, 2_000, 5_000, 0, 0, 2_550]),
+    (".", [1_000, 2_000, 5_200, 0, 0, 2_550]),
+    ("<", [1_000, 2_000, 5_100, 0, 76, 2_549]),
+    (">", [1_000, 2_000, 5_100, 0, -76, 2_549]),
+  ]
+
+  for (key, expected) in results {
+    tab.press(key)
+    expect chosen_frame(tab) == expected
+    tab.press("ctrl+z")
+    tab.click("Station B")
+  }
+}
+
+test "keys look around the painting, and move no frame" {
+  set_time_limit(2m)
+  tab = open_tab("/")
+  tab.click("Station A")
+  for (key, x, y) in [("left", 1, 0), ("right", -1, 0), ("up", 0, 1), ("down", 0, -1)] {
+    before = tab.bounding_box(css(".selected .edge"))
+    tab.press("shift+{key}")
+    after = tab.bounding_box(css(".selected .edge"))
+
+    // The view moves by a tenth of its width, and the frames go the other way.
+    step = min(tab.bounding_box(css("#easel")).width, tab.bounding_box(css("#easel")).height) / 10
+    expect (after.x - before.x - F64(x) * step).abs() < 1
+    expect (after.y - before.y - F64(y) * step).abs() < 1
+  }
+
+  expect tab.is_disabled("Undo")
+}
