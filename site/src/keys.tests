@@ -187,3 +187,28 @@ test "keys look around the painting, and move no frame" {
 
   expect tab.is_disabled("Undo")
 }
+
+// A frame is six numbers. This counts the independent ways in which the keys change them, by taking
+// from each key's change whatever the earlier keys could have done.
+test "the keys can change a frame in every way that it can change" {
+  start = [1_000, 2_000, 5_100, 900, -400, 2_550]
+  var ways = List<List<F64>>()
+  for command in commands.filter(it => it.id is not :surprise | :mirror) {
+    tab = open_frame(start)
+    tab.press(command.keys.replace("mod", "ctrl"))
+    changed = chosen_frame(tab)
+    tab.close()
+    var change = List.filled_by(6, k => F64(changed[k] - start[k]))
+    for way in ways {
+      share = overlap(change, way) / overlap(way, way)
+      for k in 0..6 { change[k] -= way[k] * share }
+    }
+
+    // Anything much smaller is rounding.
+    if overlap(change, change) > 20 * 20 { ways.push(change) }
+  }
+
+  expect ways.size == 6
+}
+
+fn overlap(one: [F64], other: [F64]) -> F64 { List.filled_by(6, k => one[k] * other[k]).sum() }
