@@ -3,6 +3,7 @@ import shading { Vec2, direction, vec2 }
 import widgets/dialog
 import widgets/shortcuts
 import ./affine { Affine }
+import ./painting/lens
 import ./settings
 import ./studio
 
@@ -21,7 +22,15 @@ table Action  | keys: Str     | label: Str {
   turn_right  | "]"           | "Turn it right"
   shrink      | "-"           | "Make it smaller"
   grow        | "="           | "Make it larger"
+  narrow      | ","           | "Make it narrower"
+  widen       | "."           | "Make it wider"
+  lean_left   | "<"           | "Lean it left"
+  lean_right  | ">"           | "Lean it right"
   mirror      | "m"           | "Mirror it"
+  look_left   | "shift+left"  | "Look left in the painting"
+  look_right  | "shift+right" | "Look right"
+  look_up     | "shift+up"    | "Look up"
+  look_down   | "shift+down"  | "Look down"
   help        | "?"           | "Help"
 }
 
@@ -48,7 +57,15 @@ pub fn press(event: KeyEvent) {
     :turn_right => turn(direction(0.03))
     :shrink => shrink()
     :grow => turn(vec2(1.02, 0))
+    :narrow => widen(-0.01)
+    :widen => widen(0.01)
+    :lean_left => lean(-0.03)
+    :lean_right => lean(0.03)
     :mirror => reshape(shape => Affine { ..shape, across: -shape.across })
+    :look_left => lens.pan(vec2(-0.1, 0))
+    :look_right => lens.pan(vec2(0.1, 0))
+    :look_up => lens.pan(vec2(0, -0.1))
+    :look_down => lens.pan(vec2(0, 0.1))
     :help => show_help()
   }
 }
@@ -76,6 +93,18 @@ fn turn(by: Vec2) {
 // This stops at 1% of the canvas. Much smaller, and a step back up would be lost in rounding.
 fn shrink() {
   reshape(shape => if shape.scale() > 0.01 { shape.turned(vec2(1 / 1.02, 0)) } else { shape })
+}
+
+// This stops short of no width at all, which would leave no direction to widen in.
+fn widen(extra: F32) {
+  reshape(shape => {
+    if shape.across.length() + extra < 0.001 { return shape }
+    Affine { ..shape, across: shape.across + shape.across.normalize_or_zero() * extra }
+  })
+}
+
+fn lean(angle: F32) {
+  reshape(shape => Affine { ..shape, down: shape.down.rotate(direction(angle)) })
 }
 
 // Changes the chosen frame, unless it would no longer shrink.

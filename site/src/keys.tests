@@ -170,6 +170,14 @@ test "keys stretch and skew the chosen frame, as its square knobs do" {
   }
 }
 
+test "a frame that a key has narrowed as far as it will go can be widened again" {
+  tab = open_frame([0, 0, 300, 0, 0, 1_600])
+  for _ in 0..5 { tab.press(",") }
+  expect chosen_frame(tab) == [0, 0, 100, 0, 0, 1_600]
+  tab.press(".")
+  expect chosen_frame(tab) == [0, 0, 200, 0, 0, 1_600]
+}
+
 test "keys look around the painting, and move no frame" {
   set_time_limit(2m)
   tab = open_tab("/")

@@ -1,5 +1,5 @@
 // Which part of the canvas the painting shows.
-import shading { clamp, vec2 }
+import shading { Vec2, clamp, vec2 }
 import extra/gestures { Motion }
 import ../viewport { Viewport }
 
@@ -26,6 +26,13 @@ pub fn follow(motion: Motion, event: PointerEvent) {
   held = @sight.under(PointerEvent { ..event, x: motion.x - motion.dx, y: motion.y - motion.dy })
   zoom(motion.scale)
   slipped = held - @sight.under(PointerEvent { ..event, x: motion.x, y: motion.y })
+  shift(slipped)
+}
+
+// Moves by a share of the square that's in sight.
+pub fn pan(share: Vec2) { shift(share * 2 * @sight.reach) }
+
+fn shift(distance: Vec2) {
   limit = vec2(most_reach, most_reach)
-  @sight.center = (@sight.center + slipped).min(limit).max(-limit)
+  @sight.center = (@sight.center + distance).min(limit).max(-limit)
 }
