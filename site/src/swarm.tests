@@ -115,6 +115,31 @@ test "when two stations are removed before the next frame, tokens pass from one 
   expect slot_counts(swarm) == [25_000, 0, 0, 75_000, 0, 0, 0, 0]
 }
 
+type FernStation = Int where 0 <= it < 4
+
+test "tokens keep to the links, whichever stations go before the next frame" (
+  cuts: List<(FernStation, FernStation)>,
+  removals: [FernStation; 3],
+) {
+  set_time_limit(2m)
+  var draft = Draft(patterns.fern(), patterns.fern())
+  var swarm = Swarm(draft.hand_over().network)
+  for (from, to) in cuts { draft.set_weight(Link { from, to }, 0) }
+
+  // Where the tokens that were dealt to each station may be by now.
+  var places: List<List<StationId>> = [[0], [1], [2], [3]]
+  for gone in removals {
+    onward = draft.network.ids().filter(to => to != gone and draft.network.links.joins(gone, to))
+    if not draft.remove(gone) { continue }
+    for edit possible in places {
+      if possible.has(gone) { possible = possible.filter(id => id != gone) + onward }
+    }
+  }
+
+  swarm.catch_up(draft.hand_over())
+  for k, token in swarm.tokens.items()[..2_000] { expect places[k % 4].has(token.trip.to) }
+}
+
 test "a pattern can be opened and lose a station before the next frame" {
   var swarm = Swarm(patterns.fern())
   var draft = Draft(patterns.fern(), Pattern.dragon.network(), starts_slowly: true)
