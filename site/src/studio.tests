@@ -1,5 +1,5 @@
-// Each way that a station can vanish from under its tokens.
-import test_tabs { BrowserTab, css, wait }
+// Where the tokens are after an Undo, and after a station has vanished from under them.
+import test_tabs { BrowserTab, becomes_true, css, wait }
 import ./browsing { open_with_gpu }
 
 with test_tabs
@@ -51,4 +51,24 @@ test "opening a pattern with fewer stations loses no tokens, and the last statio
   expect next_census(tab).size == 2
   remove(tab, "A")
   expect next_census(tab) == [100_000]
+}
+
+fn counts(tab: BrowserTab) -> List<Text> { tab.texts(css(".count")) }
+
+test "undoing and redoing a nudge and a weight leaves drained stations empty" {
+  set_time_limit(5m)
+  tab = open_with_gpu()
+  tab.click("Migration")
+  tab.click("Station C")
+  tab.type("Weight to D", "99")
+  tab.press("enter")
+  expect becomes_true(30s, () => counts(tab)[..3] == ["0", "0", "0"])
+
+  tab.click("Station D")
+  tab.press("left")
+  for (button, weight) in [("Undo", "99"), ("Undo", "1"), ("Redo", "99"), ("Redo", "99")] {
+    tab.click(button)
+    expect next_census(tab)[..3] == [0, 0, 0]
+    expect tab.texts(css(".weight"))[9] == weight
+  }
 }
