@@ -13,12 +13,8 @@ import ./tour
 import ./traffic/board { Board }
 
 // No other edit deals the tokens afresh.
-claim never uses Draft.new except [
-  studio.open,
-  studio.begin_with,
-  studio.step_back,
-  studio.step_forward,
-]
+claim never uses Draft.new except [studio.open, studio.begin_with, Draft.restore]
+claim never uses Draft.restore except [studio.step_back, studio.step_forward]
 
 const halves = [Pane { label: "Traffic", least: 160 }, Pane { label: "Painting", least: 160 }]
 

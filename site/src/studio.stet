@@ -112,5 +112,7 @@ pub fn step_forward() {
   if @history.redo(edit @at_checkpoint) { return_to_checkpoint() }
 }
 
-// The tokens are dealt again, since they may be at a station that the other network doesn't have.
-fn return_to_checkpoint() { start_run(@at_checkpoint) }
+fn return_to_checkpoint() {
+  @draft.restore(@at_checkpoint)
+  @selection = :nothing
+}

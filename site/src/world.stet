@@ -5,6 +5,7 @@ import ./pace { Pace }
 import ./painting/film { Film }
 import ./painting/print
 import ./rules/draft { Draft }
+import ./rules/moves
 import ./rules/network { Network }
 import ./swarm { Swarm }
 import ./traffic/scene
@@ -30,6 +31,9 @@ pub fn World.catch_up(edit self, draft: Draft) {
   require draft.start == @network
   proved require @has_lost_no_token()
   claim @network == draft.network and @has_lost_no_token()
+  claim if draft.orders.is_empty() {
+    moves.is_standstill(old @swarm.tokens.items(), @swarm.tokens.items())
+  }
 
   @swarm.catch_up(draft)
   @network = draft.network

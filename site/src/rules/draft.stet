@@ -45,6 +45,25 @@ pub fn Draft.new(start: Network, chosen: Network, starts_slowly: Bool = false) -
   Draft { start, orders, network: chosen }
 }
 
+// Goes to another version of the network, for Undo or Redo. If that adds or removes a station or a
+// link, it starts a new run, since a station that has drained may have no link in.
+pub fn Draft.restore(edit self, version: Network) {
+  spec before = old @network
+  spec keeps_stations = every id: StationId { version.has(id) == before.has(id) }
+  spec keeps_links = every link: Link {
+    (version.links.weight(link) > 0) == (before.links.weight(link) > 0)
+  }
+
+  claim @start == old @start and @network == version
+  claim if keeps_stations and keeps_links {
+    @orders == old @orders
+  } else {
+    @orders == [:deal(version)]
+  }
+
+  self = Draft(@start, version)
+}
+
 pub fn Draft.put(edit self, id: StationId, station: Station) {
   claim @start == old @start and @orders == old @orders
   claim @network.slots[id] == station and @network.links == old @network.links
