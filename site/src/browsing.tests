@@ -2,16 +2,46 @@
 // frames before each look.
 import shading { Vec2 }
 import test_tabs { BrowserTab, TestColor, css, open_blank_tab, wait }
+import ./patterns
+import ./recipe
+import ./rules/links { Link, StationId }
+import ./rules/network { Network }
+import ./words
 
 pub fn open_with_gpu(is_touring: Bool = false) -> BrowserTab {
+  tab = visit_with_gpu("/")
+  if not is_touring { tab.click("Tour") }
+  tab
+}
+
+pub fn visit_with_gpu(address: Str) -> BrowserTab {
   tab = open_blank_tab()
   tab.add_gpu()
   tab.resize(900, 600)
   tab.set_frame_rate(10)
   tab.set_gpu_drawing(false)
-  tab.visit("/")
-  if not is_touring { tab.click("Tour") }
+  tab.visit(address)
   tab
+}
+
+pub fn address_of(network: Network) -> Text { "/?network={recipe.write(network)}" }
+
+pub fn triangle_without(cuts: [(StationId, StationId)]) -> Network {
+  var network = patterns.triangle()
+  for (from, to) in cuts { network.set_weight(Link { from, to }, 0) }
+  network
+}
+
+// No link joins C to the others.
+pub fn split_triangle() -> Network { triangle_without([(0, 2), (1, 2), (2, 0), (2, 1)]) }
+
+// Types a station's weights, in the order of the stations that they lead to.
+pub fn set_weights(tab: BrowserTab, from: Str, weights: [Int]) {
+  tab.click("Station {from}")
+  for to, weight in weights {
+    tab.type("Weight to {words.name(to)}", "{weight}")
+    tab.press("enter")
+  }
 }
 
 // The pictures don't fade while nothing is drawn, so this wipes them by resizing the window.

@@ -1,17 +1,9 @@
 import test_tabs { BrowserTab, css, open_tab, wait }
-import ./browsing { open_with_gpu, stroke }
+import ./browsing { open_with_gpu, set_weights, stroke }
 import ./patterns
 import ./traffic/chart { Chart }
 
 with test_tabs
-
-fn set_weights(tab: BrowserTab, from: Str, weights: [Int]) {
-  tab.click("Station {from}")
-  for to, weight in weights {
-    tab.type("Weight to {name(to)}", "{weight}")
-    tab.press("enter")
-  }
-}
 
 fn thousands(tab: BrowserTab) -> List<Int> {
   tab.texts(css(".count")).map(text => ((text.replace(",", "").to_int() else -9999) + 500) / 1000)

@@ -1,6 +1,6 @@
 // Where the tokens are after an Undo, and after a station has vanished from under them.
 import test_tabs { BrowserTab, becomes_true, css, wait }
-import ./browsing { open_with_gpu }
+import ./browsing { address_of, open_with_gpu, set_weights, split_triangle, visit_with_gpu }
 
 with test_tabs
 
@@ -71,4 +71,15 @@ test "undoing and redoing a nudge and a weight leaves drained stations empty" {
     expect next_census(tab)[..3] == [0, 0, 0]
     expect tab.texts(css(".weight"))[9] == weight
   }
+}
+
+test "undoing a new link starts a new run" {
+  set_time_limit(5m)
+  tab = visit_with_gpu(address_of(split_triangle()))
+  expect next_census(tab)[2] == 33_333
+  set_weights(tab, "A", [1, 1, 1])
+  expect becomes_true(30s, () => counts(tab)[2] == "100,000")
+  tab.click("Undo")
+  census = next_census(tab)
+  expect census[2] == 33_333 and census[0] + census[1] == 66_667
 }

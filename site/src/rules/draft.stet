@@ -50,8 +50,8 @@ pub fn Draft.new(start: Network, chosen: Network, starts_slowly: Bool = false) -
 pub fn Draft.restore(edit self, version: Network) {
   spec before = old @network
   spec keeps_stations = every id: StationId { version.has(id) == before.has(id) }
-  spec keeps_links = every link: Link {
-    (version.links.weight(link) > 0) == (before.links.weight(link) > 0)
+  spec keeps_links = every from in 0..most_stations {
+    every to in 0..most_stations { version.links.joins(from, to) == before.links.joins(from, to) }
   }
 
   claim @start == old @start and @network == version
@@ -61,7 +61,7 @@ pub fn Draft.restore(edit self, version: Network) {
     @orders == [:deal(version)]
   }
 
-  self = Draft(@start, version)
+  if version.has_same_routes(@network) { @network = version } else { self = Draft(@start, version) }
 }
 
 pub fn Draft.put(edit self, id: StationId, station: Station) {

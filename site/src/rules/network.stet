@@ -42,6 +42,18 @@ pub fn Network.dead_ends(self) -> List<StationId> {
   @ids().filter(id => links.ticket_count(@links.exits[id]) == 0)
 }
 
+// Whether the two have the same stations and links, whatever their frames, colors and weights.
+pub fn Network.has_same_routes(self, other: Network) -> Bool {
+  for from in 0..most_stations {
+    if @has(from) != other.has(from) { return false }
+    for to in 0..most_stations {
+      if @links.joins(from, to) != other.links.joins(from, to) { return false }
+    }
+  }
+
+  true
+}
+
 pub fn Network.free_slot(self) -> StationId? { StationId.of(try @slots.find(none)) }
 
 // Adds a station, or replaces the one in that slot.
