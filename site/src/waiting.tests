@@ -51,3 +51,73 @@ test "a dead end's address paints nothing, until links out bring the triangle ba
     and brightness(paint_at(tab, 0.745, 0.43)) > 80
   expect tab.is_visible("100,000 tokens")
 }
+
+// Each way that every token can come to be waiting at C.
+type Way = cut_links | undo | remove_next | cut_loop
+
+// The film has a picture on it before the tokens begin to wait.
+fn strand_tokens(way: Way) -> BrowserTab {
+  tab = visit_with_gpu(address_of(patterns.triangle()))
+  match way {
+    :cut_links => {
+      glance(tab)
+      set_weights(tab, "C", [0, 0, 0])
+    }
+
+    :undo => {
+      set_weights(tab, "C", [0, 0, 0])
+      tab.click("Fern")
+      glance(tab)
+      tab.click("Undo")
+    }
+
+    :remove_next => {
+      tab.click("Add a station")
+      set_weights(tab, "C", [0, 0, 0, 1])
+      glance(tab)
+      tab.click("Station D")
+      tab.click("Remove")
+    }
+
+    // A and B end up as a ring with no tokens, so the links alone don't show that nothing paints.
+    :cut_loop => {
+      set_weights(tab, "C", [0, 0, 1])
+      wait_until_c_has_all(tab)
+      for from in ["A", "B"] { set_weights(tab, from, [1, 1, 0]) }
+      glance(tab)
+      set_weights(tab, "C", [0, 0, 0])
+    }
+  }
+
+  wait_until_c_has_all(tab)
+  tab
+}
+
+fn glance(tab: BrowserTab) {
+  tab.set_gpu_drawing(true)
+  wait(100ms)
+  tab.set_gpu_drawing(false)
+}
+
+fn saved_picture(tab: BrowserTab) -> List<u8> {
+  tab.click("Save the picture")
+  wait(100ms)
+  tab.downloads().last()?.body else panic("there should be a download")
+}
+
+test "however the tokens came to be waiting, the painting fades to bare paper" {
+  set_time_limit(20m)
+  tab = strand_tokens(Way.all[each(0..Way.all.size)])
+
+  // `look_after` would wipe the film, so this lets it fade.
+  tab.set_gpu_drawing(true)
+  wait(2s)
+  expect light_in_c(tab) < 30
+  picture = saved_picture(tab)
+
+  // This station paints far outside the canvas.
+  tab.visit("/?network=20000.20000.0.0.0.0.90.1.0.0.0.0.0.0.0_______")
+  wait(200ms)
+  is_blank = picture == saved_picture(tab)
+  expect is_blank
+}
