@@ -227,7 +227,7 @@ test "Undo back to a network with a dead end leaves nothing of the fern" {
   tab.click("Undo")
   look_after(tab, 2s)
 
-  // Every token ends up at C, and the fern's gold leaflet was outside C's frame.
+  // Every token ends up waiting at C. The fern's gold leaflet was outside C's frame.
   expect brightness(paint_at(tab, 0.36, 0.55)) < 30
-  expect brightness(paint_at(tab, -0.38, 0.22)) > 80
+  expect brightness(paint_at(tab, -0.38, 0.22)) < 30
 }

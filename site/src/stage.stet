@@ -18,6 +18,7 @@ pub var has_gpu: Bool? = none
 // How many tokens each station had when they were last counted. An empty slot has none, so a token
 // that was lost in one would be missing from the total.
 pub var census = List.filled(most_stations, 0)
+live waiting = studio.network.dead_ends().sum(id => @census[id])
 
 var traffic_canvas: HTMLCanvasElement? = none
 var painting_canvas: HTMLCanvasElement? = none
@@ -74,7 +75,7 @@ task play {
 
     world.catch_up(studio.hand_over())
     swayed = breeze.sway(world.network)
-    world.aim(painting, swayed, lens.sight)
+    world.aim(painting, swayed, lens.sight, @waiting)
     world.step(swayed, seconds, settings.is_on(:slow_motion))
     world.show_painting(painting)
     world.show_traffic(traffic, swayed, F32(now / 1000 % tau))

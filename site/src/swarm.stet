@@ -33,17 +33,13 @@ pub fn Swarm.new(network: Network) -> Swarm {
 
   tokens = gpu.Buffer.filled_by(token_count, k => Token(u32(k), to_progress(random(3 * k + 2))))
   loads = gpu.Buffer.filled_by(token_count, k => {
-    mark = scattered_mark(k)
+    mark = Mark { at: vec2(random(3 * k), random(3 * k + 1)) * 2 - 1, tint: Vec2.zero() }
     Load { last_mark: mark, mark }
   })
 
   var swarm = Swarm { tokens, loads }
   swarm.deal(network)
   swarm
-}
-
-fn scattered_mark(k: Int) -> Mark {
-  Mark { at: vec2(random(3 * k), random(3 * k + 1)) * 2 - 1, tint: Vec2.zero() }
 }
 
 // Carries out a draft's orders.
@@ -69,7 +65,7 @@ pub fn Swarm.catch_up(edit self, draft: Draft) {
 }
 
 // Deals the same tokens into another network. They keep their marks, so the old picture turns into
-// the new one. But a dead end would stop that partway, so a network that has one gets fresh marks.
+// the new one.
 fn Swarm.deal(edit self, network: Network) {
   spec stations = network.ids()
   claim @is_in(network)
@@ -77,7 +73,6 @@ fn Swarm.deal(edit self, network: Network) {
 
   ids = gpu.Buffer.of(network.ids())
   @tokens.edit_items((edit all) => moves.deal(edit all, ids.items()))
-  if not network.dead_ends().is_empty() { fill_frames(edit @loads, @tokens, network) }
   @loads.each((_, edit load) => { load.last_mark = load.mark })
 }
 
@@ -133,14 +128,6 @@ fn pass_stations(edit loads: gpu.Buffer<Load>, tokens: gpu.Buffer<Token>, networ
     if not token.has_hopped { return }
     load.last_mark = load.mark
     if not token.trip.is_waiting { load.mark = effects[token.trip.to].apply(load.mark) }
-  })
-}
-
-// Gives each token a mark somewhere in its own station's frame.
-fn fill_frames(edit loads: gpu.Buffer<Load>, tokens: gpu.Buffer<Token>, network: Network) {
-  effects = effects_of(network)
-  loads.each((k, edit load) => {
-    load.mark = effects[tokens.items()[k].trip.to].apply(scattered_mark(k))
   })
 }
 

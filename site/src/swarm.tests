@@ -62,6 +62,24 @@ test "a dead end collects every token, and doesn't move their marks again" {
   expect swarm.loads.items().map(load => load.mark) == marks
 }
 
+test "a token that's dealt to a dead end keeps its mark, and goes on from it once a link is drawn" {
+  var network = patterns.triangle()
+  var swarm = after_hops(network, 3)
+  kept = swarm.loads.items()[2].mark
+  for to in 0..3 { network.set_weight(Link { from: 2, to }, 0) }
+  swarm.catch_up(Draft(patterns.triangle(), network))
+  for _ in 0..3 {
+    expect swarm.tokens.items()[2].is_stranded(network.links)
+    expect swarm.loads.items()[2].mark == kept
+    swarm.hop(network)
+  }
+
+  network.set_weight(Link { from: 2, to: 1 }, 1)
+  swarm.hop(network)
+  expect not swarm.tokens.items()[2].is_stranded(network.links)
+  expect swarm.loads.items()[2].mark == effects_of(network)[1].apply(kept)
+}
+
 test "a removed station's tokens leave by its links, and no others move" {
   var network = patterns.triangle()
   var swarm = Swarm(network)
@@ -210,7 +228,8 @@ test "a new run's picture soon owes nothing to the last, and lies in the new fra
     var swarm = after_hops(earlier, 2)
     swarm.catch_up(Draft(earlier, network))
     for _ in 0..4 { swarm.hop(network) }
-    swarm.tokens.items()[..300].map(token => (token.trip.to, swarm.load_of(token).mark))
+    painters = swarm.tokens.items()[..300].filter(token => not token.is_stranded(network.links))
+    painters.map(token => (token.trip.to, swarm.load_of(token).mark))
   })
 
   for k, (id, mark) in pictures[0] {

@@ -2,8 +2,8 @@
 import shading { vec2 }
 import test_tabs { BrowserTab, becomes_true, css, wait }
 import ./browsing {
-  address_of, brightness, look_after, paint_at, set_weights, traffic_at, triangle_without,
-  visit_with_gpu,
+  address_of, brightness, look_after, paint_at, set_weights, split_triangle, traffic_at,
+  triangle_without, visit_with_gpu,
 }
 import ./patterns
 import ./traffic/chart { Chart }
@@ -44,6 +44,7 @@ test "a dead end's address paints nothing, until links out bring the triangle ba
   look_after(tab, 0s)
   expect paint_in_c(tab) < 30 and light_in_c(tab) < 30
 
+  tab.set_gpu_drawing(false)
   set_weights(tab, "C", [1, 1, 1])
   look_after(tab, 1s)
   expect paint_in_c(tab) > 80 and light_in_c(tab) > 80
@@ -120,4 +121,33 @@ test "however the tokens came to be waiting, the painting fades to bare paper" {
   wait(200ms)
   is_blank = picture == saved_picture(tab)
   expect is_blank
+}
+
+test "a dead end's frame goes blank, and the other stations go on painting" {
+  set_time_limit(20m)
+  tab = visit_with_gpu(address_of(split_triangle()))
+  look_after(tab, 0s)
+
+  // C's loop paints only the triangle's corner.
+  expect brightness(paint_at(tab, -1, 0.866)) > 80
+  tab.set_gpu_drawing(false)
+  set_weights(tab, "C", [0, 0, 0])
+  tab.set_gpu_drawing(true)
+  wait(1500ms)
+  expect brightness(paint_at(tab, -1, 0.866)) < 30 and paint_in_c(tab) < 30
+  expect brightness(paint_at(tab, 0.5, 0)) > 80
+  expect tab.texts(css(".count"))[2] == "33,333" and tab.is_visible("100,000 tokens")
+}
+
+test "in slow motion, a new run shows the old picture at once, but not from a dead end" {
+  set_time_limit(20m)
+  tab = visit_with_gpu(address_of(triangle_without([(2, 0), (2, 1), (2, 2)])))
+  tab.click("Triangle")
+  wait(4s)
+  tab.click("Slow motion")
+
+  // The next hop isn't due for nearly three seconds.
+  tab.click("Undo")
+  look_after(tab, 0s)
+  expect paint_in_c(tab) > 80 and light_in_c(tab) < 30
 }

@@ -40,9 +40,15 @@ pub fn World.catch_up(edit self, draft: Draft) {
   if draft.orders.has(:slow_start) { @pace = Pace() }
 }
 
-pub fn World.aim(edit self, canvas: HTMLCanvasElement, network: Network, sight: Viewport) {
+pub fn World.aim(
+  edit self,
+  canvas: HTMLCanvasElement,
+  network: Network,
+  sight: Viewport,
+  waiting: Int,
+) {
   graphics.resize_to_display(canvas, most_pixels: 2_000_000)
-  @film.aim(canvas.width, canvas.height, network, sight)
+  @film.aim(canvas.width, canvas.height, network, sight, waiting)
 }
 
 // Moves the tokens, and stamps them on the film.
@@ -59,7 +65,7 @@ fn World.race(edit self, swayed: Network, hops: Int, seconds: F32) {
   @swarm.stroll(swayed.links, seconds)
   for _ in 0..hops {
     @swarm.hop(swayed)
-    @film.stamp(@swarm)
+    @film.stamp(@swarm, swayed.links)
   }
 }
 
@@ -67,7 +73,7 @@ fn World.glide(edit self, swayed: Network, hops: Int) {
   @swarm.end_strolls()
   for _ in 0..hops { @swarm.hop(swayed) }
   @film.start_afresh()
-  @film.stamp(@swarm, glide: @pace.glide())
+  @film.stamp(@swarm, swayed.links, glide: @pace.glide())
 }
 
 pub fn World.show_painting(edit self, canvas: HTMLCanvasElement) {

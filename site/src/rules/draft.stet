@@ -51,7 +51,9 @@ pub fn Draft.restore(edit self, version: Network) {
   spec before = old @network
   spec keeps_stations = every id: StationId { version.has(id) == before.has(id) }
   spec keeps_links = every from in 0..most_stations {
-    every to in 0..most_stations { version.links.joins(from, to) == before.links.joins(from, to) }
+    every to in 0..most_stations {
+      version.links.joins(from, to) == before.links.joins(from, to)
+    }
   }
 
   claim @start == old @start and @network == version

@@ -18,6 +18,13 @@ pub fn Links.weight(self, link: Link) -> Weight { @exits[link.from][link.to] }
 
 pub fn Links.joins(self, from: StationId, to: StationId) -> Bool { @exits[from][to] > 0 }
 
+// Whether no link leads out of this station, not even a loop.
+pub fn Links.is_dead_end(self, id: StationId) -> Bool {
+  claim result == (every to in 0..most_stations { not @joins(id, to) })
+
+  ticket_count(@exits[id]) == 0
+}
+
 // These are the links that the page shows, so none that tokens take may be missing.
 pub fn Links.drawn(self) -> List<Link> {
   claim every link: Link { result.has(link) == (@weight(link) > 0) }

@@ -33,6 +33,15 @@ pub fn Token.new(id: TokenId, progress: Progress) -> Token {
   Token { id, trip: Trip(0), progress, dice: scramble(id) }
 }
 
+// Whether it waits at a station with no link out, and so paints nothing. One that has just been
+// dealt to any other station still shows its mark, so that the old picture turns into the new.
+pub fn Token.is_stranded(self, drawn: Links) -> Bool {
+  claim result
+    == (@trip.is_waiting and every next in 0..most_stations { not drawn.joins(@trip.to, next) })
+
+  @trip.is_waiting and drawn.is_dead_end(@trip.to)
+}
+
 // Whether a token has set out from where it was, along one of these links. It waits there if, and
 // only if, none leads out.
 pub spec fn took_link(before: Token, after: Token, drawn: Links) -> Bool {
@@ -67,6 +76,14 @@ pub spec fn is_evacuation(
 
 pub spec fn is_standstill(before: [Token], after: [Token]) -> Bool {
   after.size == before.size and every k, token in before { after[k].trip == token.trip }
+}
+
+// After a hop, the tokens that are stranded are just those that had no way to go, and they're still
+// where they were.
+pub proof fn only_dead_ends_strand_tokens(before: Token, after: Token, drawn: Links) {
+  require took_link(before, after, drawn)
+  claim after.is_stranded(drawn) == drawn.is_dead_end(before.trip.to)
+  claim if after.is_stranded(drawn) { after.trip.to == before.trip.to }
 }
 
 pub fn deal(edit tokens: [Token], ids: [StationId]) {

@@ -37,10 +37,7 @@ pub fn Network.ids(self) -> List<StationId> {
   found
 }
 
-// The stations that have no link out.
-pub fn Network.dead_ends(self) -> List<StationId> {
-  @ids().filter(id => links.ticket_count(@links.exits[id]) == 0)
-}
+pub fn Network.dead_ends(self) -> List<StationId> { @ids().filter(id => @links.is_dead_end(id)) }
 
 // Whether the two have the same stations and links, whatever their frames, colors and weights.
 pub fn Network.has_same_routes(self, other: Network) -> Bool {

@@ -33,7 +33,9 @@ pub fn draw(
   pixel_size: F32,
 ) {
   miniatures = gpu.Buffer.of(List.filled_by(most_stations, id => Miniature(network, id)))
+  drawn = network.links
   pass.draw_points(swarm.tokens, :add, token => {
+    if token.is_stranded(drawn) { return (Vec2.zero(), transparent) }
     (id, mark) =
       resting_place(token, swarm.load_of(token), pace) else return (Vec2.zero(), transparent)
     miniature = miniatures.items()[id]
