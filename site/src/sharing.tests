@@ -1,5 +1,5 @@
 import test_tabs { css, open_tab, wait }
-import ./browsing { look_after, open_with_gpu }
+import ./browsing { address_of, look_after, open_with_gpu }
 import ./patterns { Pattern }
 
 with test_tabs
@@ -76,4 +76,15 @@ test "the tour's own patterns stay out of the address" {
   tab.set_frame_rate(1)
   wait(16s)
   expect tab.is_visible(Pattern.triangle.caption) and tab.address() == "/"
+}
+
+test "a nudge outlasts a reload that follows it at once" {
+  tab = open_tab(address_of(patterns.triangle()))
+  tab.click("Station A")
+  before = tab.attribute(css(".frame.selected .edge"), "points")
+  tab.press("left")
+  nudged = tab.attribute(css(".frame.selected .edge"), "points")
+  tab.reload()
+  tab.click("Station A")
+  expect nudged != before and tab.attribute(css(".frame.selected .edge"), "points") == nudged
 }
