@@ -80,3 +80,9 @@ pub fn stroke(tab: BrowserTab, svg: Str, points: [Vec2]) {
 
   tab.pointer_up()
 }
+
+pub fn hold(tab: BrowserTab, key: Str, repeats: Int) {
+  tab.key_down(key)
+  for _ in 0..repeats { tab.key_repeat(key) }
+  tab.key_up(key)
+}

@@ -1,5 +1,6 @@
-import test_tabs { css, open_tab, wait }
-import ./browsing { address_of, look_after, open_with_gpu }
+import shading { vec2 }
+import test_tabs { BrowserTab, css, open_tab, wait }
+import ./browsing { address_of, hold, look_after, open_with_gpu, stroke }
 import ./patterns { Pattern }
 
 with test_tabs
@@ -87,4 +88,84 @@ test "a nudge outlasts a reload that follows it at once" {
   tab.reload()
   tab.click("Station A")
   expect nudged != before and tab.attribute(css(".frame.selected .edge"), "points") == nudged
+}
+
+type Gesture =
+  | tap_key
+  | hold_key
+  | hold_slider_key
+  | many_taps
+  | enter_weight
+  | leave_weight
+  | drag_frame
+  | interrupt_drag
+  | drag_slider
+  | swipe
+  | add
+  | remove
+  | pattern
+  | undo
+
+// The long ones make more changes than a browser would let the address follow.
+fn make(tab: BrowserTab, gesture: Gesture) {
+  match gesture {
+    :tap_key => tab.press("left")
+    :hold_key => hold(tab, "]", 250)
+    :hold_slider_key => {
+      tab.focus("Color")
+      hold(tab, "right", 250)
+    }
+
+    :many_taps => for _ in 0..30 {
+      wait(150ms)
+      tab.press("]")
+    }
+
+    :enter_weight => {
+      tab.type("Weight to B", "7")
+      tab.press("enter")
+    }
+
+    :leave_weight => {
+      tab.type("Weight to B", "7")
+      tab.click("Tour")
+    }
+
+    :drag_frame => stroke(tab, "#easel", List.filled_by(250, k => vec2(F32(k) / 5, -40)))
+    :interrupt_drag => {
+      tab.finger_down(css("#easel"), 0, -40)
+      tab.finger_move(css("#easel"), 30, -40)
+      tab.cancel_touch()
+    }
+
+    :drag_slider => stroke(tab, ".hue input", List.filled_by(250, k => vec2(F32(k % 60 + 20), 8)))
+    :swipe => stroke(tab, "#board", [vec2(-60, -95), vec2(30, 30)])
+    :add => tab.click("Add a station")
+    :remove => tab.click("Remove")
+    :pattern => tab.click("Dragon")
+    :undo => tab.click("Undo")
+  }
+}
+
+// Returns the address that a reload finds, this long after the gesture.
+fn address_after(gesture: Gesture, delay: Duration) -> Text {
+  tab = open_tab("/")
+  tab.click("Triangle")
+  tab.click("Station A")
+  wait(1s)
+  make(tab, gesture)
+  wait(delay)
+  tab.reload()
+  address = tab.address()
+  tab.close()
+  address
+}
+
+test "every kind of edit is in the address as soon as its gesture ends" {
+  set_time_limit(10m)
+  for gesture in Gesture.all {
+    settled = address_after(gesture, 10s)
+    expect settled != address_of(patterns.triangle())
+    expect (gesture, address_after(gesture, 0s)) == (gesture, settled)
+  }
 }

@@ -1,6 +1,7 @@
 // What one step of Undo takes back.
 import shading { vec2 }
 import test_tabs { BrowserTab, css, open_tab, wait }
+import ./browsing { hold }
 
 with test_tabs
 
@@ -12,12 +13,6 @@ fn open_triangle() -> BrowserTab {
 }
 
 fn shows_triangle(tab: BrowserTab) -> Bool { tab.attribute("Triangle", "aria-pressed") == "true" }
-
-fn hold(tab: BrowserTab, key: Str, repeats: Int) {
-  tab.key_down(key)
-  for _ in 0..repeats { tab.key_repeat(key) }
-  tab.key_up(key)
-}
 
 // Undo has room for a thousand steps.
 test "holding a key for forty seconds doesn't push earlier work out of Undo" {
