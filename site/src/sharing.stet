@@ -17,15 +17,28 @@ task open_from_address {
   }
 }
 
-task keep_in_address {
-  run while not settings.is_on(:tour)
-  restart on studio.network
+var is_pointer_down = false
+var is_key_repeating = false
+live is_mid_gesture = @is_pointer_down or @is_key_repeating
 
-  update_address_soon()
+// These capture the events, since some controls keep theirs from the page.
+task follow_gestures {
+  window.on_pointerdown(_ => @is_pointer_down = true, capture: true)
+  window.on_pointerup(_ => @is_pointer_down = false, capture: true)
+  window.on_pointercancel(_ => @is_pointer_down = false, capture: true)
+  window.on_keydown(event => @is_key_repeating = event.repeat, capture: true)
+  window.on_keyup(_ => @is_key_repeating = false, capture: true)
 }
 
-// Browsers limit how often the address may change, so this waits for a drag to pause. It's an
-// action so that it still finishes if the tour starts meanwhile.
+task keep_in_address {
+  run while not settings.is_on(:tour)
+  restart on studio.network, @is_mid_gesture
+
+  if @is_mid_gesture { update_address_soon() } else { update_address() }
+}
+
+// Browsers limit how often the address may change, so a gesture that goes on has to pause first.
+// It's an action so that it still finishes if the tour starts meanwhile.
 action update_address_soon() {
   restart if running
 
@@ -33,7 +46,10 @@ action update_address_soon() {
   update_address()
 }
 
-fn update_address() { router.replace("?network={recipe.write(studio.network)}") }
+fn update_address() {
+  text = recipe.write(studio.network)
+  if router.query("network") != text { router.replace("?network={text}") }
+}
 
 pub action copy_address() {
   skip if running

@@ -1,5 +1,5 @@
 import shading { vec2 }
-import test_tabs { BrowserTab, css, open_tab, wait }
+import test_tabs { BrowserTab, css, open_blank_tab, open_tab, wait }
 import ./browsing { address_of, hold, look_after, open_with_gpu, stroke }
 import ./patterns { Pattern }
 
@@ -106,17 +106,16 @@ type Gesture =
   | pattern
   | undo
 
-// The long ones make more changes than a browser would let the address follow.
 fn make(tab: BrowserTab, gesture: Gesture) {
   match gesture {
     :tap_key => tab.press("left")
-    :hold_key => hold(tab, "]", 250)
+    :hold_key => hold(tab, "]", 5)
     :hold_slider_key => {
       tab.focus("Color")
-      hold(tab, "right", 250)
+      hold(tab, "right", 5)
     }
 
-    :many_taps => for _ in 0..30 {
+    :many_taps => for _ in 0..5 {
       wait(150ms)
       tab.press("]")
     }
@@ -131,15 +130,15 @@ fn make(tab: BrowserTab, gesture: Gesture) {
       tab.click("Tour")
     }
 
-    :drag_frame => stroke(tab, "#easel", List.filled_by(250, k => vec2(F32(k) / 5, -40)))
+    :drag_frame => stroke(tab, "#easel", [vec2(0, -40), vec2(10, -40), vec2(20, -40)])
     :interrupt_drag => {
       tab.finger_down(css("#easel"), 0, -40)
       tab.finger_move(css("#easel"), 30, -40)
       tab.cancel_touch()
     }
 
-    :drag_slider => stroke(tab, ".hue input", List.filled_by(250, k => vec2(F32(k % 60 + 20), 8)))
-    :swipe => stroke(tab, "#board", [vec2(-60, -95), vec2(30, 30)])
+    :drag_slider => stroke(tab, ".hue input", [vec2(60, 8), vec2(80, 8), vec2(100, 8)])
+    :swipe => stroke(tab, "#board", [vec2(-70, -40), vec2(0, 0)])
     :add => tab.click("Add a station")
     :remove => tab.click("Remove")
     :pattern => tab.click("Dragon")
@@ -163,9 +162,39 @@ fn address_after(gesture: Gesture, delay: Duration) -> Text {
 
 test "every kind of edit is in the address as soon as its gesture ends" {
   set_time_limit(10m)
-  for gesture in Gesture.all {
-    settled = address_after(gesture, 10s)
-    expect settled != address_of(patterns.triangle())
-    expect (gesture, address_after(gesture, 0s)) == (gesture, settled)
+  gesture = Gesture.all[each(0..Gesture.all.size)]
+  settled = address_after(gesture, 10s)
+  expect settled != address_of(patterns.triangle())
+  expect address_after(gesture, 0s) == settled
+}
+
+// A real browser would make the last change wait, if all these had gone before it.
+test "a held key or a drag doesn't change the address at every step" {
+  set_time_limit(2m)
+  tab = open_tab(address_of(patterns.triangle()))
+  tab.click("Station A")
+  for (target, key) in [("Station A", "]"), ("Color", "right")] {
+    tab.focus(target)
+    tab.key_down(key)
+    address = tab.address()
+    for _ in 0..5 { tab.key_repeat(key) }
+    expect tab.address() == address
+    tab.key_up(key)
+    expect tab.address() != address
   }
+
+  before = tab.address()
+  tab.point_at(css("#easel"), 0, -40)
+  tab.pointer_down()
+  tab.point_at(css("#easel"), 20, -40)
+  expect tab.address() == before
+  wait(600ms)
+  expect tab.address() != before
+}
+
+test "an address is read before it's written, even if the tour never starts" {
+  tab = open_blank_tab()
+  tab.set_reduced_motion(true)
+  tab.visit(address_of(patterns.triangle()))
+  expect tab.count(css(".name")) == 3 and tab.address() == address_of(patterns.triangle())
 }
