@@ -1,6 +1,6 @@
 import shading { vec2 }
 import test_tabs { BrowserTab, css, open_blank_tab, open_tab, wait }
-import ./browsing { address_of, hold, look_after, open_with_gpu, stroke }
+import ./browsing { address_of, hold, look_after, open_with_gpu, split_triangle, stroke }
 import ./patterns { Pattern }
 
 with test_tabs
@@ -197,4 +197,10 @@ test "an address is read before it's written, even if the tour never starts" {
   tab.set_reduced_motion(true)
   tab.visit(address_of(patterns.triangle()))
   expect tab.count(css(".name")) == 3 and tab.address() == address_of(patterns.triangle())
+}
+
+test "an address that's cut short is refused, even if no link leads to the part that's lost" {
+  [a, b, ..] = address_of(split_triangle()).split('_').list() else panic("it has eight slots")
+  tab = open_tab("{a}_{b}")
+  expect tab.is_visible("The network in this address couldn't be read.")
 }
