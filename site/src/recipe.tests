@@ -36,3 +36,23 @@ test "an address may lose the underscores at its end" {
   text = write(patterns.fern())
   expect text.ends_with(".0____") and parse(text.first_bytes(text.size - 4)) == patterns.fern()
 }
+
+// Each station has only a loop, so no link gives away that another is missing.
+test "wherever an address is cut, it's refused, unless just H or its last digit is lost" (
+  loops: [Weight?; most_stations],
+) {
+  set_time_limit(2m)
+  slots = List.filled_by(most_stations, id => {
+    weight = loops[id] else return ""
+    weights = List.filled_by(most_stations, to => if to == id { "{weight}" } else { "0" })
+    "0.0.5000.0.0.5000.90.{weights.join(".")}"
+  })
+
+  text = slots.join("_")
+  expect (parse(text) is none) == loops.all(weight => weight is none)
+  for size in 0..text.size {
+    loses_just_h = size == text.size - slots[7].size
+    loses_a_digit = size == text.size - 1 and (loops[7] else 0) >= 10
+    if not loses_just_h and not loses_a_digit { expect parse(text.first_bytes(size)) is none }
+  }
+}
