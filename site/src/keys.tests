@@ -55,7 +55,7 @@ test "the help explains the world, and lists the keys" {
 // Opens a network whose chosen station has this frame: its center, and then its two sides.
 fn open_frame(numbers: [Int]) -> BrowserTab {
   written = numbers.map(number => "{number}").join(".")
-  tab = open_tab("/?network=_{written}.90.0.1.0.0.0.0.0.0")
+  tab = open_tab("/?network=_{written}.90.0.1.0.0.0.0.0.0______")
   tab.click("Station B")
   tab
 }

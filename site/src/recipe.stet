@@ -17,11 +17,14 @@ fn write_slot(network: Network, id: StationId) -> Text {
   (points.map(point => "{point.x}.{point.y}") + ["{station.hue}"] + weights).join(".")
 }
 
-// Returns none if the text is damaged, or has a station that doesn't shrink. A link to an empty
-// slot is damage too, since it shows that a station has gone missing.
+// Returns none if the text is damaged, or has a station that doesn't shrink. Too few slots are
+// damage too, and so is a link to an empty one, since each shows that a station may be missing.
 pub fn parse(text: Str) -> Network? {
+  slots = text.split('_').list()
+  if slots.size < most_stations { return none }
+
   var rows = List<(StationId, List<Int>)>()
-  for id, slot in text.split('_').list() {
+  for id, slot in slots {
     if not slot.is_empty() { rows.push((try StationId.of(id), try parse_numbers(slot))) }
   }
 

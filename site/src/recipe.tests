@@ -10,31 +10,30 @@ test "a network comes back as it was, even with an empty slot" (seed: u32) {
 }
 
 test "text that breaks a rule is refused" {
-  good = "0.0.5000.0.0.5000.90.1.0.0.0.0.0.0.0"
+  good = "0.0.5000.0.0.5000.90.1.0.0.0.0.0.0.0_______"
   expect parse(good) is not none
   expect parse(good.replace("5000", "10000")) is none
   expect parse(good.replace(".90.", ".360.")) is none
   expect parse(good.replace(".1.", ".-1.")) is none
   expect parse(good.replace(".1.", ".x.")) is none
-  expect parse("{good}.0") is none
+  expect parse(good.replace(".0_", ".0.0_")) is none
   expect parse("________{good}") is none
-  expect parse("") is none
+  expect parse("") is none and parse("_______") is none
 }
 
-// Empty slots at the end may be missing, since a message can lose an address's last underscores.
 test "text is only accepted if the network has all that it says" (rows: [[Bool; 3]?; 3]) {
   slots = rows.map(row => {
     weights = (row else return "").map(is_linked => if is_linked { "7" } else { "0" })
     "0.0.5000.0.0.5000.90.{weights.join(".")}.0.0.0.0.0"
   })
 
-  text = slots.join("_")
-  if parse(text) is some(network) { expect write(network) == "{text}_____" }
+  text = "{slots.join("_")}_____"
+  if parse(text) is some(network) { expect write(network) == text }
 }
 
-test "an address may lose the underscores at its end" {
+test "an address that has lost the underscores at its end is refused" {
   text = write(patterns.fern())
-  expect text.ends_with(".0____") and parse(text.first_bytes(text.size - 4)) == patterns.fern()
+  expect text.ends_with(".0____") and parse(text.first_bytes(text.size - each(1..=4))) is none
 }
 
 // Each station has only a loop, so no link gives away that another is missing.

@@ -27,7 +27,7 @@ test "the address follows a change while the tokens are running" {
 }
 
 test "an address whose station grows is refused" {
-  tab = open_tab("/?network=0.0.12000.0.0.5000.90.1.0.0.0.0.0.0.0")
+  tab = open_tab("/?network=0.0.12000.0.0.5000.90.1.0.0.0.0.0.0.0_______")
   expect tab.is_visible("The network in this address couldn't be read.")
   expect tab.count(css(".name")) == 4
 }

@@ -20,7 +20,7 @@ test "the painting recovers after every token has stamped the same pixel" with t
   tab = open_with_gpu()
 
   // This station's frame is a point, at the middle of a pixel in the triangle's hole.
-  tab.visit("/?network=26.3000.0.0.0.0.90.1.0.0.0.0.0.0.0")
+  tab.visit("/?network=26.3000.0.0.0.0.90.1.0.0.0.0.0.0.0_______")
   look_after(tab, 200ms)
   expect brightness(paint_at(tab, 0.0026, 0.3)) > 100
   expect brightness(paint_at(tab, 0.12, -0.653)) < 30
