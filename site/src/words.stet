@@ -1,6 +1,7 @@
 // What the page says about a network.
 import ./rules/links { StationId }
 import ./rules/network { Network }
+import ./rules/outlook { Outlook }
 import ./rules/reach
 
 const names = ["A", "B", "C", "D", "E", "F", "G", "H"]
@@ -21,6 +22,15 @@ pub fn forecast(network: Network) -> Text {
   }
 
   sentences.join(" ")
+}
+
+// Says why the painting is empty, or nearly so, if it is.
+pub fn why_bare(network: Network) -> Text {
+  match Outlook.of(network) {
+    :nothing => "Every token ends up waiting, so nothing is painted. Draw a link out."
+    :dots => "Tokens have no choice of route, so they paint only dots. Draw another link."
+    :picture => ""
+  }
 }
 
 fn listed(ids: [StationId]) -> Text {

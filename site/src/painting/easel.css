@@ -18,3 +18,9 @@ svg:hover .frame:hover, svg .frame.selected { opacity: 1; }
 .edge { fill: none; stroke: currentColor; stroke-width: 0.35; }
 circle { fill: #080c12; stroke: currentColor; stroke-width: 0.35; }
 text { font: italic 600 4.5px Georgia, serif; fill: currentColor; }
+
+/* The captions go one under the other, so neither hides the other however they wrap. */
+.captions { position: absolute; inset: 0.6rem 1rem auto; pointer-events: none; }
+.captions .caption { position: static; }
+.captions .bare { margin-top: 0.25rem; color: #f2c879; }
+@media (max-width: 700px) { .captions { inset: 0.25rem 0.5rem auto; } }

@@ -94,7 +94,10 @@ pub view Easel() {
       // In a close-up the frames would cover everything, and leave nothing to pan by.
       if settings.is_on(:frames) and not lens.is_close_up { <Frames/> }
     </svg>
-    <p class="caption story">{@caption}</p>
+    <div class="captions">
+      <p class="caption story">{@caption}</p>
+      <p class="caption bare" role="status">{words.why_bare(studio.network)}</p>
+    </div>
     <settings.Switches/>
     <buttons.Buttons
       can_zoom_in={lens.can_zoom_in}

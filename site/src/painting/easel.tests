@@ -1,5 +1,8 @@
 import test_tabs { BrowserTab, css, open_tab }
-import ../browsing { brightness, look_after, open_with_gpu, paint_at, stroke }
+import ../browsing {
+  address_of, brightness, look_after, open_with_gpu, paint_at, set_weights, split_triangle, stroke,
+  triangle_without,
+}
 
 with test_tabs
 
@@ -125,4 +128,46 @@ test "a tap on the paper lets go of the chosen station, but an interrupted touch
   tab.finger_down(css("#easel"), -90, -60)
   tab.finger_up()
   expect tab.count(css(".frame.selected")) == 0
+}
+
+const all_wait = "Every token ends up waiting, so nothing is painted. Draw a link out."
+const only_dots = "Tokens have no choice of route, so they paint only dots. Draw another link."
+
+fn warning(tab: BrowserTab) -> Text { tab.texts(css(".bare")).join("") }
+
+test "the painting says that it's empty, in whatever order a station's links are cut" {
+  tab = open_triangle()
+  tab.click("Station C")
+  order = each("ABC", "ACB", "BAC", "BCA", "CAB", "CBA")
+  for to in order.chars {
+    expect warning(tab) != all_wait
+    tab.type("Weight to {to}", "0")
+    tab.press("enter")
+  }
+
+  expect warning(tab) == all_wait
+  tab.reload()
+  expect tab.is_visible(all_wait)
+  set_weights(tab, "C", [1, 1, 1])
+  expect warning(tab) == ""
+}
+
+test "the painting says that it has only dots, until a station that keeps traffic has a choice" {
+  tab = open_triangle()
+  set_weights(tab, "C", [0, 0, 1])
+  expect warning(tab) == only_dots
+  set_weights(tab, "C", [1, 0, 1])
+  expect warning(tab) == ""
+}
+
+test "a ring paints only dots, even beside a dead end" {
+  ring = triangle_without([(0, 0), (0, 2), (1, 1), (1, 2), (2, 0), (2, 1), (2, 2)])
+  expect warning(open_tab(address_of(ring))) == only_dots
+}
+
+test "a dead end isn't warned of while other stations paint a picture" {
+  tab = open_tab(address_of(split_triangle()))
+  expect warning(tab) == ""
+  set_weights(tab, "C", [0, 0, 0])
+  expect warning(tab) == ""
 }
