@@ -1,0 +1,73 @@
+// How the styled parts of the page look, going by screenshots. test/looks.sh runs these.
+import test_tabs { BoundingBox, BrowserTab, TestColor, browser_only, css, open_tab, wait }
+import ./browsing { address_of, brightness }
+import ./patterns { Pattern }
+
+port Screenshots {
+  pixels(name: Text, x: Int, y: Int, width: Int, height: Int) -> List<TestColor>
+}
+
+with test_tabs, Screenshots = process("screenshots.py")
+
+// Nothing is chosen, and the pointer is away from the painting.
+fn photograph(address: Str, name: Str) -> BrowserTab {
+  tab = open_tab(address)
+  tab.resize(1280, 760)
+  wait(1s)
+  tab.screenshot(name)
+  tab
+}
+
+fn pixels_in(name: Str, box: BoundingBox) -> List<TestColor> {
+  [x, y, width, height] = [box.x, box.y, box.width, box.height].map(
+    it => it.round().to_int_clamped(0, 9_999)
+  ) else panic("there are four")
+  Screenshots.pixels(name, x, y, width, height)
+}
+
+// The color that something is written or drawn in, which is that of its brightest pixel.
+fn ink_of(tab: BrowserTab, name: Str, target: Str) -> TestColor {
+  pixels_in(name, tab.bounding_box(target)).max_by(brightness) else panic("it's out of sight")
+}
+
+fn colorfulness(color: TestColor) -> Int { brightness(color) - min(color.r, min(color.g, color.b)) }
+
+fn migration() -> Text { address_of(Pattern.migration.network()) }
+
+test "the names and buttons of stations that will be left look dimmed beside the others" {
+  browser_only()
+  tab = photograph(migration(), "names")
+  for letter in ["A", "B", "C", "D", "E"] {
+    button = "[aria-label='Station {letter}']"
+    inks = [css(".name", text: letter), css("{button} b"), css("{button} .count")].map(
+      target => ink_of(tab, "names", target)
+    )
+    if letter < "D" {
+      expect inks.all(ink => 50 < brightness(ink) < 130 and colorfulness(ink) < 30)
+    } else {
+      expect inks.all(ink => brightness(ink) > 190) and colorfulness(inks[1]) > 60
+    }
+  }
+}
+
+// The brightest pixel of each column, along a part of A's top edge that no other frame crosses.
+fn edge_of_a(tab: BrowserTab, name: Str) -> List<TestColor> {
+  edge = tab.bounding_boxes(css(".edge"))[2]
+  List.filled_by(40, k => {
+    column = BoundingBox { x: edge.x + 60 + F64(k), y: edge.y - 3, width: 1, height: 6 }
+    pixels_in(name, column).max_by(brightness) else panic("it's out of sight")
+  })
+}
+
+test "the frames of stations that will be left are gray and dashed" {
+  browser_only()
+  tab = photograph(migration(), "frames")
+  for letter in ["A", "B", "C"] {
+    expect colorfulness(ink_of(tab, "frames", css(".frame text", text: letter))) < 30
+  }
+
+  expect colorfulness(ink_of(tab, "frames", css(".frame text", text: "E"))) > 30
+  edge = edge_of_a(tab, "frames")
+  expect edge.all(ink => colorfulness(ink) < 30)
+  expect 10 < edge.count(ink => brightness(ink) > 35) < 30
+}

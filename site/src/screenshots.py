@@ -1,0 +1,59 @@
+#!/usr/bin/env python3
+# Answers the Screenshots port of looks.tests, a line of JSON at a time. A test's disk is a fake, so
+# it can't read back the pictures that it takes.
+import functools
+import json
+import struct
+import sys
+import zlib
+
+
+def paeth(left, above, corner):
+    guess = left + above - corner
+    return min((left, above, corner), key=lambda value: abs(guess - value))
+
+
+# Returns the rows of one of Chromium's PNG files, as lists of (red, green, blue).
+@functools.cache
+def rows_of(name):
+    with open(f"tmp/screenshots/{name}.png", "rb") as file:
+        png = file.read()
+
+    width, height, depth, kind = struct.unpack(">IIBB", png[16:26])
+    assert depth == 8
+    step = {2: 3, 6: 4}[kind]
+    at, packed = 8, b""
+    while at < len(png):
+        size, tag = struct.unpack(">I4s", png[at : at + 8])
+        if tag == b"IDAT":
+            packed += png[at + 8 : at + 8 + size]
+        at += size + 12
+
+    data, stride = zlib.decompress(packed), width * step + 1
+    rows, above = [], bytes(stride + step)
+    for start in range(0, height * stride, stride):
+        method, row = data[start], bytearray(step) + data[start + 1 : start + stride]
+        for k in range(step, len(row)):
+            left, up = row[k - step], above[k]
+            guess = paeth(left, up, above[k - step]) if method == 4 else (0, left, up, (left + up) // 2)[method]
+            row[k] = (row[k] + guess) % 256
+        rows.append([row[k : k + 3] for k in range(step, len(row), step)])
+        above = row
+
+    return rows
+
+
+def pixels(name, x, y, width, height):
+    return [
+        {"r": r, "g": g, "b": b, "a": 255}
+        for row in rows_of(name)[y : y + height]
+        for r, g, b in row[x : x + width]
+    ]
+
+
+for line in sys.stdin:
+    request = json.loads(line)
+    if "reset" in request:
+        rows_of.cache_clear()
+    answer = pixels(*request["args"]) if "op" in request else None
+    print(json.dumps({"ok": answer}), flush=True)
