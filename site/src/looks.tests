@@ -2,6 +2,7 @@
 import test_tabs { BoundingBox, BrowserTab, TestColor, browser_only, css, open_tab, wait }
 import ./browsing { address_of, brightness }
 import ./patterns { Pattern }
+import ./rules/links { Link }
 
 port Screenshots {
   pixels(name: Text, x: Int, y: Int, width: Int, height: Int) -> List<TestColor>
@@ -63,11 +64,28 @@ test "the frames of stations that will be left are gray and dashed" {
   browser_only()
   tab = photograph(migration(), "frames")
   for letter in ["A", "B", "C"] {
-    expect colorfulness(ink_of(tab, "frames", css(".frame text", text: letter))) < 30
+    ink = ink_of(tab, "frames", css(".frame text", text: letter))
+    expect 50 < brightness(ink) < 140 and colorfulness(ink) < 30
   }
 
-  expect colorfulness(ink_of(tab, "frames", css(".frame text", text: "E"))) > 30
   edge = edge_of_a(tab, "frames")
   expect edge.all(ink => colorfulness(ink) < 30)
   expect 10 < edge.count(ink => brightness(ink) > 35) < 30
+}
+
+test "the letters on the other frames are bright, though neither is chosen" {
+  browser_only()
+  tab = photograph(migration(), "letters")
+  for letter in ["D", "E"] {
+    ink = ink_of(tab, "letters", css(".frame text", text: letter))
+    expect brightness(ink) > 220 and colorfulness(ink) > 60
+  }
+}
+
+test "a frame that isn't dimmed has an unbroken edge in its own color" {
+  browser_only()
+  var network = Pattern.migration.network()
+  network.set_weight(Link { from: 4, to: 0 }, 1)
+  edge = edge_of_a(photograph(address_of(network), "edge"), "edge")
+  expect edge.all(ink => 80 < brightness(ink) < 190 and colorfulness(ink) > 30)
 }

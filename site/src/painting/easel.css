@@ -1,6 +1,4 @@
-.frame { color: oklch(0.8 0.13 var(--hue)); opacity: 0.3; cursor: move; transition: opacity 0.2s; }
-svg:hover .frame { opacity: 0.6; }
-svg:hover .frame:hover, svg .frame.selected { opacity: 1; }
+.frame { --line: 0.35px; color: oklch(0.8 0.13 var(--hue)); cursor: move; }
 .frame.dimmed { color: #6b7482; }
 .frame.dimmed .edge { stroke-dasharray: 1.5 1.5; }
 
@@ -15,9 +13,23 @@ svg:hover .frame:hover, svg .frame.selected { opacity: 1; }
 }
 @media (pointer: coarse) { .knob { stroke-width: 14; } }
 
-.edge { fill: none; stroke: currentColor; stroke-width: 0.35; }
-circle { fill: #080c12; stroke: currentColor; stroke-width: 0.35; }
-text { font: italic 600 4.5px Georgia, serif; fill: currentColor; }
+/* Only the edges are faint, since it's they that cross the painting. */
+.edge {
+  fill: none;
+  stroke: currentColor;
+  stroke-width: var(--line);
+  opacity: 0.6;
+  transition: opacity 0.2s;
+}
+svg:hover .edge { opacity: 0.75; }
+svg .frame:hover .edge, svg .selected .edge { stroke-width: calc(var(--line) * 1.6); opacity: 1; }
+
+circle { fill: #080c12; stroke: currentColor; stroke-width: var(--line); }
+text { font: italic 600 6.5px Georgia, serif; fill: currentColor; }
+@media (max-width: 700px) {
+  .frame { --line: 0.6px; }
+  .letter > * { scale: 1.35; }
+}
 
 /* The captions go one under the other, so neither hides the other however they wrap. */
 .captions { position: absolute; inset: 0.6rem 1rem auto; pointer-events: none; }

@@ -121,6 +121,7 @@ view Outline(id: StationId) {
   corners =
     [vec2(-1, -1), vec2(1, -1), vec2(1, 1), vec2(-1, 1)].map(corner => on_screen(id, corner))
   points = corners.map(corner => "{corner.x},{corner.y}").join(" ")
+  letter_at = letter_place(corners)
 
   <g
     class="frame"
@@ -131,9 +132,19 @@ view Outline(id: StationId) {
   >
     <polygon class="margin" points={points}/>
     <polygon class="edge" points={points}/>
-    <circle cx={corners[0].x} cy={corners[0].y} r="3.4"/>
-    <text x={corners[0].x} y={corners[0].y}>{words.name(id)}</text>
+    <g class="letter" transform="translate({letter_at.x} {letter_at.y})">
+      <circle r="4.6"/>
+      <text>{words.name(id)}</text>
+    </g>
   </g>
+}
+
+// A frame's letter is at its first corner, or else at the nearest part of its edge that's in sight.
+fn letter_place(corners: [Vec2]) -> Vec2 {
+  edge =
+    List.filled_by(400, k => corners[k / 100].mix(corners[(k / 100 + 1) % 4], F32(k % 100) / 100))
+  in_sight = edge.filter(at => at.max_abs_component() <= 108)
+  in_sight.min_by(at => (at - corners[0]).length()) else corners[0]
 }
 
 view Knobs(id: StationId) {

@@ -1,8 +1,9 @@
 import test_tabs { BrowserTab, css, open_tab }
 import ../browsing {
-  address_of, brightness, look_after, open_with_gpu, paint_at, set_weights, split_triangle, stroke,
-  triangle_without,
+  address_of, brightness, is_inside, look_after, open_with_gpu, paint_at, set_weights,
+  split_triangle, stroke, triangle_without,
 }
+import ../patterns { Pattern }
 
 with test_tabs
 
@@ -170,4 +171,19 @@ test "a dead end isn't warned of while other stations paint a picture" {
   expect warning(tab) == ""
   set_weights(tab, "C", [0, 0, 0])
   expect warning(tab) == ""
+}
+
+// The corners of some frames, such as D's in Migration, are beyond the painting's edge.
+test "each frame's letter is in sight, and large enough to read" {
+  set_time_limit(2m)
+  tab = open_tab("/")
+  (width, height) = each((1280, 760), (900, 600), (390, 760))
+  tab.resize(width, height)
+  for pattern in Pattern.all {
+    tab.click(pattern.title)
+    painting = tab.bounding_box(css("#painting"))
+    for letter in tab.bounding_boxes(css(".frame text")) {
+      expect is_inside(letter, painting) and letter.height >= 13
+    }
+  }
 }
