@@ -1,34 +1,50 @@
 /* Its height is fixed, so that the chart above doesn't move when something is chosen. */
 .inspector {
-  height: 8.75rem;
-  padding: 0.5rem 0.75rem;
-  overflow-y: auto;
+  container-type: inline-size;
+  display: flex;
+  flex-direction: column;
+  height: 9.75rem;
+  padding: 0.375rem 0.75rem 0;
   border-top: 1px solid var(--border);
   font-size: 0.875rem;
 }
-.census, .controls, .weights, label { display: flex; align-items: center; }
+.counts, .summary, .controls, .weights, label { display: flex; align-items: center; }
+
+/* What doesn't fit scrolls. A scroll bar may be hidden, so an edge glows while there's more beyond
+   it. The first two layers move with the content, and cover the glows at its ends. */
+.scrolls {
+  --glow: #58d6a8 2px, #58d6a860 2px, transparent;
+  overflow-y: auto;
+  scrollbar-width: thin;
+  background:
+    linear-gradient(#0d1119, #0d1119) top / 100% 1rem no-repeat local,
+    linear-gradient(#0d1119, #0d1119) bottom / 100% 1rem no-repeat local,
+    linear-gradient(to bottom, var(--glow)) top / 98% 0.875rem no-repeat,
+    linear-gradient(to top, var(--glow)) bottom / 98% 0.875rem no-repeat;
+}
 
 .census {
-  gap: 0.125rem;
-  padding: 2px;
-  overflow-x: auto;
-  scrollbar-width: thin;
+  display: flex;
+  align-items: start;
   font-variant-numeric: tabular-nums;
   white-space: nowrap;
 }
-.census button { flex: none; padding-inline: 0.4rem; }
+.census button { flex: none; min-height: 0; height: 1.625rem; padding: 0 0.3rem; gap: 0.25rem; }
+.counts { flex: 1; flex-wrap: wrap; max-height: calc(3.25rem + 4px); padding: 2px; }
+.station { justify-content: start; width: 4.75rem; }
 .station b { font: italic 600 1rem Georgia, serif; color: oklch(0.78 0.16 var(--hue)); }
 .station.dimmed { opacity: 0.45; filter: grayscale(1); }
-.count { min-width: 5.6ch; text-align: start; }
-.total { margin-inline-start: auto; padding-inline-start: 0.5rem; }
+.summary { gap: 0 0.5rem; padding: 2px 0; }
+.total { line-height: 1.625rem; }
 
-.controls { flex-wrap: wrap; gap: 0.4rem 0.75rem; padding: 0.5rem 0.5rem 0; }
+.controls { flex-wrap: wrap; gap: 0.25rem 0.75rem; min-height: 0; padding: 0.25rem 0.4rem; }
 .controls p { margin: 0; }
 .controls b { color: var(--foreground); font-weight: 600; }
 label { gap: 0.35rem; }
 input[type="range"] { width: 14rem; }
-.weights { flex-basis: 100%; flex-wrap: wrap; gap: 0.25rem 0.6rem; }
-.weights input { width: 3rem; min-height: 0; height: 1.75rem; padding: 0 0 0 0.4rem; }
+.weights { flex-basis: 100%; flex-wrap: wrap; gap: 0.25rem 0.4rem; }
+.weights label { gap: 0.2rem; line-height: 1; }
+.weights input { width: 2.75rem; min-height: 0; height: 1.75rem; padding: 0 0 0 0.3rem; }
 .hue input { width: 9rem; }
 .hue::after {
   content: "";
@@ -38,8 +54,19 @@ input[type="range"] { width: 14rem; }
   background: oklch(0.76 0.17 var(--hue));
 }
 
+/* With each letter above its field, eight weights still fit in a row. */
+@container (max-width: 37rem) {
+  .summary { flex-direction: column; align-items: end; }
+  .weights { align-items: end; gap: 0.25rem 2px; }
+  .weights > span { margin-right: 0.2rem; line-height: 1.75rem; }
+  .weights label { flex: 1 0 2.25rem; flex-direction: column; gap: 0; max-width: 3rem; }
+  .weights input { width: 100%; }
+}
+
 @media (max-width: 700px), (max-height: 560px) {
-  .inspector { height: 6.25rem; padding: 0.125rem 0.25rem; font-size: 0.75rem; }
-  .total { display: none; }
-  .controls { padding-top: 0.125rem; }
+  /* In a short window, the chart needs the room more. */
+  .inspector { height: clamp(6.25rem, 18.5dvh, 8.75rem); padding: 0 0.25rem; font-size: 0.75rem; }
+  .census button { font-size: inherit; }
+  .station { width: 4.375rem; }
+  .controls { padding: 0.125rem 0.25rem; }
 }

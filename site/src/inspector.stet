@@ -10,7 +10,7 @@ import ./words { name }
 pub view Inspector() {
   <section class="inspector" aria-label="Stations and links">
     <Census/>
-    <div class="controls" on.keydown={keep_arrows(event)}>
+    <div class="controls scrolls" on.keydown={keep_arrows(event)}>
       match studio.selection {
         :nothing => <Hints/>
         :link(link) => <LinkControls link={link}/>
@@ -31,29 +31,33 @@ fn keep_arrows(event: KeyEvent) {
 
 view Census() {
   <div class="census">
-    for id in studio.network.ids() {
-      station = studio.network.slots[id] else continue
+    <div class="counts scrolls">
+      for id in studio.network.ids() {
+        station = studio.network.slots[id] else continue
+        <button
+          class="ghost small station"
+          class.dimmed={reach.is_transient(studio.network.links, id)}
+          style.--hue={station.hue}
+          aria-label="Station {name(id)}"
+          aria-pressed={studio.selection == :station(id)}
+          on.click={studio.select(:station(id))}
+        >
+          <b>{name(id)}</b>
+          <span class="count">{stage.census[id].with_commas()}</span>
+        </button>
+      }
+    </div>
+    <div class="summary">
       <button
-        class="ghost small station"
-        class.dimmed={reach.is_transient(studio.network.links, id)}
-        style.--hue={station.hue}
-        aria-label="Station {name(id)}"
-        aria-pressed={studio.selection == :station(id)}
-        on.click={studio.select(:station(id))}
+        class="ghost small"
+        aria-label="Add a station"
+        disabled={studio.network.free_slot() is none}
+        on.click={studio.add_station()}
       >
-        <b>{name(id)}</b>
-        <span class="count">{stage.census[id].with_commas()}</span>
+        <Icon name={icons.plus}/>"Add"
       </button>
-    }
-    <button
-      class="ghost small"
-      aria-label="Add a station"
-      disabled={studio.network.free_slot() is none}
-      on.click={studio.add_station()}
-    >
-      <Icon name={icons.plus}/>"Add"
-    </button>
-    <span class="total muted">"{stage.census.sum().with_commas()} tokens"</span>
+      <span class="total muted">"{stage.census.sum().with_commas()} tokens"</span>
+    </div>
   </div>
 }
 

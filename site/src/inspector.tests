@@ -1,5 +1,5 @@
-import test_tabs { BrowserTab, css, open_tab, wait }
-import ./browsing { open_with_gpu, set_weights, stroke }
+import test_tabs { BoundingBox, BrowserTab, css, open_blank_tab, open_tab, wait }
+import ./browsing { is_inside, open_with_gpu, set_weights, stroke }
 import ./patterns
 import ./traffic/chart { Chart }
 
@@ -89,4 +89,51 @@ test "a station's name, frame and button are dimmed until there's a way back to 
   expect dimmed(tab) == []
   tab.click("Undo")
   expect dimmed(tab) == ["B", "C"]
+}
+
+// Whether each match is wholly inside the box that would cut it off, and that's inside the window.
+fn shows_all(tab: BrowserTab, target: Str, within: Str) -> Bool {
+  outer = tab.bounding_box(css(within))
+  is_inside(outer, tab.bounding_box(css(".inspector")))
+    and is_inside(tab.bounding_box(css(".inspector")), tab.bounding_box(css("html")))
+    and tab.bounding_boxes(target).all(box => is_inside(box, outer))
+}
+
+test "with any number of stations, the total, Add and every control are in sight" {
+  set_time_limit(10m)
+  tab = open_blank_tab()
+  if each(false, true) { tab.add_touch_screen() }
+  tab.add_gpu()
+  tab.set_frame_rate(2)
+  tab.set_gpu_drawing(false)
+  tab.visit("/")
+  tab.click("Dragon")
+  tab.click("Station A")
+  tab.click("Remove")
+  tab.click("Station B")
+  wait(2s)
+  for stations in 1..=8 {
+    if stations > 1 { tab.click("Add a station") }
+    for (width, height) in [(1280, 760), (900, 600), (390, 760)] {
+      tab.resize(width, height)
+      expect tab.is_visible("100,000 tokens") and tab.count(css(".weights input")) == stations
+      expect shows_all(tab, css(".total"), ".census") and shows_all(tab, "Add a station", ".census")
+      expect shows_all(tab, css(".count"), ".counts")
+        and not tab.overflows_horizontally(css(".station"))
+      expect shows_all(tab, css(".controls input, .controls button"), ".controls")
+    }
+  }
+}
+
+test "in a small window, the total and Add stay in sight while the rest is scrolled to" {
+  set_time_limit(2m)
+  tab = open_tab("/")
+  for _ in 0..4 { tab.click("Add a station") }
+  tab.resize(320, 568)
+  for (last, box) in [("Station H", ".counts"), ("Remove", ".controls")] {
+    expect not shows_all(tab, last, box)
+    tab.scroll_by(css(box), 0, 300)
+    expect shows_all(tab, last, box)
+    expect shows_all(tab, css(".total"), ".census") and shows_all(tab, "Add a station", ".census")
+  }
 }

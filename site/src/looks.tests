@@ -89,3 +89,24 @@ test "a frame that isn't dimmed has an unbroken edge in its own color" {
   edge = edge_of_a(photograph(address_of(network), "edge"), "edge")
   expect edge.all(ink => 80 < brightness(ink) < 190 and colorfulness(ink) > 30)
 }
+
+// Whether there's a green line along the bottom of this part of the panel.
+fn glows(tab: BrowserTab, part: Str) -> Bool {
+  tab.screenshot("glow")
+  box = tab.bounding_box(css(part))
+  line = pixels_in("glow", BoundingBox { ..box, y: box.y + box.height - 2, height: 1 })
+  line.count(color => color.g > color.r + 60) > 40
+}
+
+test "a part of the panel glows at its edge for just as long as there's more to scroll to" {
+  browser_only()
+  set_time_limit(2m)
+  tab = open_tab("/")
+  for _ in 0..4 { tab.click("Add a station") }
+  tab.resize(320, 568)
+  for part in [".counts", ".controls"] {
+    expect glows(tab, part)
+    tab.scroll_by(css(part), 0, 300)
+    expect not glows(tab, part)
+  }
+}

@@ -15,10 +15,7 @@ def paeth(left, above, corner):
 
 # Returns the rows of one of Chromium's PNG files, as lists of (red, green, blue).
 @functools.cache
-def rows_of(name):
-    with open(f"tmp/screenshots/{name}.png", "rb") as file:
-        png = file.read()
-
+def rows_of(png):
     width, height, depth, kind = struct.unpack(">IIBB", png[16:26])
     assert depth == 8
     step = {2: 3, 6: 4}[kind]
@@ -44,16 +41,17 @@ def rows_of(name):
 
 
 def pixels(name, x, y, width, height):
+    with open(f"tmp/screenshots/{name}.png", "rb") as file:
+        rows = rows_of(file.read())
+
     return [
         {"r": r, "g": g, "b": b, "a": 255}
-        for row in rows_of(name)[y : y + height]
+        for row in rows[y : y + height]
         for r, g, b in row[x : x + width]
     ]
 
 
 for line in sys.stdin:
     request = json.loads(line)
-    if "reset" in request:
-        rows_of.cache_clear()
     answer = pixels(*request["args"]) if "op" in request else None
     print(json.dumps({"ok": answer}), flush=True)
