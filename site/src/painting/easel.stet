@@ -143,8 +143,12 @@ view Outline(id: StationId) {
 fn letter_place(corners: [Vec2]) -> Vec2 {
   edge =
     List.filled_by(400, k => corners[k / 100].mix(corners[(k / 100 + 1) % 4], F32(k % 100) / 100))
-  in_sight = edge.filter(at => at.max_abs_component() <= 108)
-  in_sight.min_by(at => (at - corners[0]).length()) else corners[0]
+  edge.min_by(at => (distance_from_sight(at), (at - corners[0]).length())) else corners[0]
+}
+
+// On a phone, the caption and the switches cover the top and bottom of the painting.
+fn distance_from_sight(at: Vec2) -> F32 {
+  (at - at.max(vec2(-108, -94)).min(vec2(108, 72))).length()
 }
 
 view Knobs(id: StationId) {

@@ -175,15 +175,18 @@ test "a dead end isn't warned of while other stations paint a picture" {
 
 // The corners of some frames, such as D's in Migration, are beyond the painting's edge.
 test "each frame's letter is in sight, and large enough to read" {
-  set_time_limit(2m)
-  tab = open_tab("/")
+  set_time_limit(5m)
+  tab = open_with_gpu()
   (width, height) = each((1280, 760), (900, 600), (390, 760))
   tab.resize(width, height)
   for pattern in Pattern.all {
     tab.click(pattern.title)
     painting = tab.bounding_box(css("#painting"))
+    covers =
+      tab.bounding_boxes(css(".story, .switches, [aria-label^=Zoom], [aria-label='Show all']"))
     for letter in tab.bounding_boxes(css(".frame text")) {
       expect is_inside(letter, painting) and letter.height >= 13
+      expect not covers.any(cover => cover.overlaps(letter))
     }
   }
 }
