@@ -27,7 +27,7 @@ button { flex: none; }
 }
 
 @media (max-width: 1120px) {
-  header { flex-wrap: wrap; gap: 0; padding: 0.25rem 0.75rem 0; }
+  header { flex-wrap: wrap; gap: 0; min-height: 4.25rem; padding: 0.25rem 0.75rem 0; }
   h1 { flex: 1; margin: 0 0 0 0.25rem; }
   .patterns { flex-basis: 100%; order: 1; }
 }
