@@ -17,15 +17,16 @@ task open_from_address {
   }
 }
 
-var is_pointer_down = false
+var is_dragging = false
 var is_key_repeating = false
-live is_mid_gesture = @is_pointer_down or @is_key_repeating
+live is_mid_gesture = @is_dragging or @is_key_repeating
 
-// These capture the events, since some controls keep theirs from the page.
+// These capture the events, since some controls keep theirs from the page. A drag is told by its
+// moves, since a press that opens the browser's menu is never seen to end.
 task follow_gestures {
-  window.on_pointerdown(_ => @is_pointer_down = true, capture: true)
-  window.on_pointerup(_ => @is_pointer_down = false, capture: true)
-  window.on_pointercancel(_ => @is_pointer_down = false, capture: true)
+  window.on_pointermove(event => @is_dragging = event.buttons != 0, capture: true)
+  window.on_pointerup(_ => @is_dragging = false, capture: true)
+  window.on_pointercancel(_ => @is_dragging = false, capture: true)
   window.on_keydown(event => @is_key_repeating = event.repeat, capture: true)
   window.on_keyup(_ => @is_key_repeating = false, capture: true)
 }
