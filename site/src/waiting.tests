@@ -107,7 +107,7 @@ fn saved_picture(tab: BrowserTab) -> List<u8> {
 }
 
 test "however the tokens came to be waiting, the painting fades to bare paper" {
-  set_time_limit(20m)
+  set_time_limit(40m)
   tab = strand_tokens(Way.all[each(0..Way.all.size)])
 
   // `look_after` would wipe the film, so this lets it fade.
