@@ -35,6 +35,17 @@ pub fn triangle_without(cuts: [(StationId, StationId)]) -> Network {
 // No link joins C to the others.
 pub fn split_triangle() -> Network { triangle_without([(0, 2), (1, 2), (2, 0), (2, 1)]) }
 
+// Its painting lies 18 to 20 units right and down, where the canvas reaches 1.
+pub fn far_triangle() -> Network {
+  stations = [
+    "20000.18000.9000.0.0.9000.85.1.1.1.0.0.0.0.0",
+    "18000.20000.9000.0.0.9000.355.1.1.1.0.0.0.0.0",
+    "20000.20000.9000.0.0.9000.225.1.1.1.0.0.0.0.0",
+  ]
+
+  recipe.parse("{stations.join("_")}_____") else panic("that's a whole network")
+}
+
 // Types a station's weights, in the order of the stations that they lead to.
 pub fn set_weights(tab: BrowserTab, from: Str, weights: [Int]) {
   tab.click("Station {from}")
