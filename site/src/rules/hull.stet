@@ -20,7 +20,9 @@ pub fn Bounds.height(self) -> Int { @high.y - @low.y }
 // The smallest box that has all the spots.
 pub fn bounds_of(spots: [Spot]) -> Bounds? {
   claim (result is none) == spots.is_empty()
-  claim if result is some(box) { every spot in spots { box.has(spot) } }
+  claim if result is some(box) {
+    every spot in spots { box.has(spot) }
+  }
 
   first = try spots.first()
   var low = first, high = first
@@ -68,10 +70,18 @@ fn turn(a: Spot, b: Spot, c: Spot) -> Int { (b.x - a.x) * (c.y - a.y) - (b.y - a
 
 // Looks for a triangle of the polygon's corners that has the spot in it.
 pub fn covers(corners: [Spot], spot: Spot) -> Bool {
+  claim if result { surrounds(corners, spot) }
+
   if corners.size < 3 { return false }
   first = corners[0]
   k = 1 + corners[2..corners.size - 1].partition_point(corner => turn(first, corner, spot) > 0)
-  is_in_triangle(first, corners[k], corners[k + 1], spot)
+  if not is_in_triangle(first, corners[k], corners[k + 1], spot) { return false }
+
+  prove every way: Way { reaches(corners, way, way.along(spot)) } by {
+    triangles_surround(first, corners[k], corners[k + 1], spot, way)
+  }
+
+  true
 }
 
 fn is_in_triangle(a: Spot, b: Spot, c: Spot, spot: Spot) -> Bool {
@@ -81,4 +91,39 @@ fn is_in_triangle(a: Spot, b: Spot, c: Spot, spot: Spot) -> Bool {
 pub fn square(low: Spot, side: Int) -> [Spot; 4] {
   high = Spot { x: low.x + side, y: low.y + side }
   [low, Spot { x: high.x, y: low.y }, high, Spot { x: low.x, y: high.y }]
+}
+
+// ## What it means to be inside
+
+// A direction, of any length.
+pub spec data Way { x: Int, y: Int }
+
+pub spec fn Way.along(self, spot: Spot) -> Int { @x * spot.x + @y * spot.y }
+
+// Whether some corner lies at least this far along.
+pub spec fn reaches(corners: [Spot], way: Way, distance: Int) -> Bool {
+  any corner in corners { distance <= way.along(corner) }
+}
+
+// Whether there's no direction in which the spot is beyond all the corners.
+pub spec fn surrounds(corners: [Spot], spot: Spot) -> Bool {
+  every way: Way { reaches(corners, way, way.along(spot)) }
+}
+
+// The spot is a mean of the corners, each weighted by the area of the triangle that's opposite it.
+proof fn triangles_surround(a: Spot, b: Spot, c: Spot, spot: Spot, way: Way) {
+  require is_in_triangle(a, b, c, spot)
+  claim way.along(spot) <= max(way.along(a), max(way.along(b), way.along(c)))
+
+  (p, q, r) = (turn(b, c, spot), turn(c, a, spot), turn(a, b, spot))
+  (u, v, w) =
+    (way.along(spot) - way.along(a), way.along(spot) - way.along(b), way.along(spot) - way.along(c))
+  prove p + q + r == turn(a, b, c)
+  prove p * u + q * v + r * w == 0
+  some_term_is_not_positive(p, q, r, u, v, w)
+}
+
+proof fn some_term_is_not_positive(p: Int, q: Int, r: Int, u: Int, v: Int, w: Int) {
+  require p >= 0 and q >= 0 and r >= 0 and p + q + r > 0 and p * u + q * v + r * w == 0
+  claim u <= 0 or v <= 0 or w <= 0
 }

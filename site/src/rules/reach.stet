@@ -146,6 +146,27 @@ pub proof fn traffic_never_returns(drawn: Links, from: StationId, to: StationId)
   leads_on(drawn, from, to)
 }
 
+// Nor does a link take it from there to a dead end.
+pub proof fn traffic_never_ends(drawn: Links, from: StationId, to: StationId) {
+  require drawn.joins(from, to) and not is_transient(drawn, from)
+  claim not drawn.is_dead_end(to)
+
+  leads_by(drawn, from, from, Route { hops: 0 })
+  routes_extend(drawn, from, from, to)
+  prove every route: Route {
+    if drawn.is_dead_end(to) { not leads_in(drawn, to, from, route.hops) }
+  } by {
+    dead_ends_lead_nowhere(drawn, to, route.hops)
+  }
+}
+
+proof fn dead_ends_lead_nowhere(drawn: Links, start: StationId, hops: Int) {
+  require drawn.is_dead_end(start)
+  claim every end in 0..most_stations { end == start or not leads_in(drawn, start, end, hops) }
+
+  if hops > 0 { dead_ends_lead_nowhere(drawn, start, hops - 1) }
+}
+
 // From any station, traffic can get to one that isn't dimmed. So they're never all dimmed.
 pub proof fn traffic_has_somewhere_to_stay(drawn: Links, start: StationId) {
   claim any end in 0..most_stations { leads(drawn, start, end) and not is_transient(drawn, end) }
