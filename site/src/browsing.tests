@@ -104,3 +104,9 @@ pub fn is_inside(box: BoundingBox, outer: BoundingBox) -> Bool {
     and outer.y <= box.y
     and box.y + box.height <= outer.y + outer.height
 }
+
+// The captions and buttons that lie over the painting.
+pub fn covers(tab: BrowserTab) -> List<BoundingBox> {
+  boxes = tab.bounding_boxes(css(".story, .bare, .switches, [aria-label^=Zoom], [aria-label='Show all']"))
+  boxes.filter(box => box.width > 0)
+}

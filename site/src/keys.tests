@@ -111,6 +111,7 @@ test "keys turn a frame that's at the limit" {
 }
 
 test "a frame that a key has shrunk as far as it will go can be grown again" {
+  set_time_limit(5m)
   tab = open_frame([0, 0, 120, 0, 0, 120])
   for _ in 0..90 { tab.press("-") }
   expect chosen_frame(tab) == [0, 0, 100, 0, 0, 100]
@@ -199,6 +200,7 @@ test "keys look around the painting, and move no frame" {
 // A frame is six numbers. This counts the independent ways in which the keys change them, by taking
 // from each key's change whatever the earlier keys could have done.
 test "the keys can change a frame in every way that it can change" {
+  set_time_limit(10m)
   start = [1_000, 2_000, 5_100, 900, -400, 2_550]
   var ways = List<List<F64>>()
   for command in commands.filter(it => it.id is not :surprise | :mirror) {

@@ -2,6 +2,7 @@
 import browser
 import router
 import widgets/toasts
+import ./gesture
 import ./recipe
 import ./settings
 import ./studio
@@ -17,25 +18,11 @@ task open_from_address {
   }
 }
 
-var is_dragging = false
-var is_key_repeating = false
-live is_mid_gesture = @is_dragging or @is_key_repeating
-
-// These capture the events, since some controls keep theirs from the page. A drag is told by its
-// moves, since a press that opens the browser's menu is never seen to end.
-task follow_gestures {
-  window.on_pointermove(event => @is_dragging = event.buttons != 0, capture: true)
-  window.on_pointerup(_ => @is_dragging = false, capture: true)
-  window.on_pointercancel(_ => @is_dragging = false, capture: true)
-  window.on_keydown(event => @is_key_repeating = event.repeat, capture: true)
-  window.on_keyup(_ => @is_key_repeating = false, capture: true)
-}
-
 task keep_in_address {
   run while not settings.is_on(:tour)
-  restart on studio.network, @is_mid_gesture
+  restart on studio.network, gesture.is_going_on
 
-  if @is_mid_gesture { update_address_soon() } else { update_address() }
+  if gesture.is_going_on { update_address_soon() } else { update_address() }
 }
 
 // Browsers limit how often the address may change, so a gesture that goes on has to pause first.

@@ -1,9 +1,18 @@
 // Each pane shows a square in its middle, as large as will fit. An <svg> fits its viewBox in the
 // same way, so the handles and labels line up with what the GPU draws under them.
 import shading { Camera2d, Vec2, vec2 }
+import ./rules/hull { Bounds, Spot, steps_per_unit }
 
 // The square reaches `reach` each way from `center`.
 pub data Viewport { center: Vec2 = Vec2.zero(), reach: F32 }
+
+// The square that has this side, in steps, and the box in its middle.
+pub fn Viewport.round(box: Bounds, side: Int) -> Viewport {
+  center = on_canvas(box.low).mix(on_canvas(box.high), 0.5)
+  Viewport { center, reach: F32(side) / steps_per_unit / 2 }
+}
+
+pub fn on_canvas(spot: Spot) -> Vec2 { vec2(F32(spot.x), F32(spot.y)) / steps_per_unit }
 
 pub fn Viewport.camera(self, width: F32, height: F32) -> Camera2d {
   size = vec2(width, height) * @pixel_size(width, height)

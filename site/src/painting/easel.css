@@ -36,3 +36,6 @@ text { font: italic 600 6.5px Georgia, serif; fill: currentColor; }
 .captions .caption { position: static; }
 .captions .bare { margin-top: 0.25rem; color: #f2c879; }
 @media (max-width: 700px) { .captions { inset: 0.25rem 0.5rem auto; } }
+
+.zooms { position: absolute; right: 0.5rem; bottom: 0.5rem; display: flex; gap: 0.25rem; }
+.zooms button { width: 2rem; height: 2rem; min-height: 0; }

@@ -1,8 +1,8 @@
 // The painting's canvas, and the stations' frames that are dragged over it.
 import browser
+import icons { Icon }
 import shading { Vec2, vec2 }
 import extra/gestures
-import extra/zoomable/buttons
 import ../affine { Affine }
 import ../rules/frame { Frame }
 import ../rules/links { StationId }
@@ -12,6 +12,7 @@ import ../stage
 import ../studio
 import ../words
 import ./grip { Grip }
+import ./layout
 import ./lens
 
 // A frame is dragged from how it was at the `start`, when the pointer was at `from`.
@@ -74,7 +75,7 @@ live caption: Text = if @drag?.is_at_limit == true {
 }
 
 pub view Easel() {
-  <div class="picture">
+  <div class="picture" on.mount={layout.follow(element)}>
     <canvas
       id="painting"
       role="img"
@@ -99,12 +100,20 @@ pub view Easel() {
       <p class="caption bare" role="status">{words.why_bare(studio.network)}</p>
     </div>
     <settings.Switches/>
-    <buttons.Buttons
-      can_zoom_in={lens.can_zoom_in}
-      can_zoom_out={lens.can_zoom_out}
-      on.zoom={if value == 0 { lens.reset() } else { lens.zoom(value) }}
-    />
+    <div class="zooms">
+      <Zoom label="Zoom in" aria-disabled={not lens.can_zoom_in} on.click={lens.zoom(2)}>
+        <Icon name={icons.plus}/>
+      </Zoom>
+      <Zoom label="Zoom out" aria-disabled={not lens.can_zoom_out} on.click={lens.zoom(0.5)}>
+        <Icon name={icons.minus}/>
+      </Zoom>
+      <Zoom label="Show all" on.click={lens.show_all()}><Icon name={icons.maximize}/></Zoom>
+    </div>
   </div>
+}
+
+view Zoom(label: Str, children: view(), ...button) {
+  <button class="icon" aria-label={label} data-tip={label} ...>children()</button>
 }
 
 // Small frames are drawn over large ones, so that each can be picked up.

@@ -1,24 +1,69 @@
 // Which part of the canvas the painting shows.
-import shading { Vec2, clamp, vec2 }
+import shading { Vec2, vec2 }
 import extra/gestures { Motion }
+import ../gesture
+import ../rules/lasting
+import ../settings
+import ../studio
 import ../viewport { Viewport }
+import ./layout
+import ./overview
 
 const whole_canvas = Viewport { reach: 1.15 }
 
 // Any closer, and so few tokens land in sight that the picture takes minutes to appear.
 const least_reach = whole_canvas.reach / 32
-const most_reach = whole_canvas.reach * 4
+
+// Zooming out and panning always go this far, and further if Show all does.
+const usual_limit = whole_canvas.reach * 4
 
 pub var sight = whole_canvas
 
+// Finding the lasting painting can take too long to do at each step of a drag.
+var surveyed = studio.network
+live painting = lasting.bounds(@surveyed)
+live subject = overview.subject(@painting, @surveyed, settings.is_on(:frames))
+
+task survey {
+  run while not gesture.is_going_on
+  restart on studio.network
+
+  @surveyed = studio.network
+}
+
+live sight_of_all = if @subject is some(box) {
+  closest = overview.of(box, layout.pane, settings.is_on(:frames))
+  Viewport { ..closest, reach: max(closest.reach, whole_canvas.reach) }
+} else {
+  whole_canvas
+}
+
 pub live can_zoom_in = @sight.reach > least_reach
-pub live can_zoom_out = @sight.reach < most_reach
+pub live can_zoom_out = @sight.reach < usual_limit or @sight.reach < @sight_of_all.reach
 pub live is_close_up = @sight.reach < whole_canvas.reach / 1.9
 
 pub fn reset() { @sight = whole_canvas }
 
+// Leaving a close-up changes the caption, so this looks again once that has been drawn.
+pub action show_all() {
+  skip if running
+
+  @surveyed = studio.network
+  @sight = @sight_of_all
+  await next_draw()
+  layout.measure()
+  @sight = @sight_of_all
+}
+
+// An edit may leave the view beyond the limits. Then it goes no further, but doesn't jump back.
 pub fn zoom(scale: F64) {
-  @sight.reach = clamp(@sight.reach / F32(scale), least_reach, most_reach)
+  wanted = max(@sight.reach / F32(scale), least_reach)
+  allowed = max(usual_limit, @sight.reach)
+  @sight.reach = if wanted <= allowed {
+    wanted
+  } else {
+    min(wanted, max(allowed, @sight_of_all.reach))
+  }
 }
 
 // Pans and zooms, so that what was under the gesture stays under it.
@@ -33,6 +78,11 @@ pub fn follow(motion: Motion, event: PointerEvent) {
 pub fn pan(share: Vec2) { shift(share * 2 * @sight.reach) }
 
 fn shift(distance: Vec2) {
-  limit = vec2(most_reach, most_reach)
-  @sight.center = (@sight.center + distance).min(limit).max(-limit)
+  wanted = @sight.center + distance
+  var limit = @sight.center.abs().max(vec2(usual_limit, usual_limit))
+  if wanted.abs().max(limit) != limit and @subject is some(box) {
+    limit = limit.max(viewport.on_canvas(box.low).abs()).max(viewport.on_canvas(box.high).abs())
+  }
+
+  @sight.center = wanted.min(limit).max(-limit)
 }

@@ -1,0 +1,17 @@
+// Whether a drag or a held key is going on. Work that can't be done at every step waits for its
+// end.
+import browser
+
+var is_dragging = false
+var is_key_repeating = false
+pub live is_going_on = @is_dragging or @is_key_repeating
+
+// These capture the events, since some controls keep theirs from the page. A drag is told by its
+// moves, since a press that opens the browser's menu is never seen to end.
+task follow_gestures {
+  window.on_pointermove(event => @is_dragging = event.buttons != 0, capture: true)
+  window.on_pointerup(_ => @is_dragging = false, capture: true)
+  window.on_pointercancel(_ => @is_dragging = false, capture: true)
+  window.on_keydown(event => @is_key_repeating = event.repeat, capture: true)
+  window.on_keyup(_ => @is_key_repeating = false, capture: true)
+}
