@@ -14,6 +14,7 @@ import ../words
 import ./grip { Grip }
 import ./layout
 import ./lens
+import ./letters
 
 // A frame is dragged from how it was at the `start`, when the pointer was at `from`.
 data Drag {
@@ -118,19 +119,27 @@ view Zoom(label: Str, children: view(), ...button) {
 
 // Small frames are drawn over large ones, so that each can be picked up.
 view Frames() {
-  for id in studio.network.ids().sorted_by(id => -Affine.of_station(studio.network, id).area()) {
-    <Outline id={id}/>
+  ids = studio.network.ids().sorted_by(id => -Affine.of_station(studio.network, id).area())
+  knobs: List<Vec2> = if studio.selection is :station(id) {
+    knob_grips.map(grip => on_screen(id, grip.place()))
+  } else {
+    []
   }
+
+  letter_places = letters.places(ids.map(corners_of), knobs, layout.pane)
+
+  for k, id in ids key id { <Outline id={id} letter_at={letter_places[k]}/> }
 
   if studio.selection is :station(id) { <Knobs id={id}/> }
 }
 
-view Outline(id: StationId) {
+fn corners_of(id: StationId) -> List<Vec2> {
+  [vec2(-1, -1), vec2(1, -1), vec2(1, 1), vec2(-1, 1)].map(corner => on_screen(id, corner))
+}
+
+view Outline(id: StationId, letter_at: Vec2) {
   station = studio.network.slots[id] else return
-  corners =
-    [vec2(-1, -1), vec2(1, -1), vec2(1, 1), vec2(-1, 1)].map(corner => on_screen(id, corner))
-  points = corners.map(corner => "{corner.x},{corner.y}").join(" ")
-  letter_at = letter_place(corners)
+  points = corners_of(id).map(corner => "{corner.x},{corner.y}").join(" ")
 
   <g
     class="frame"
@@ -148,20 +157,10 @@ view Outline(id: StationId) {
   </g>
 }
 
-// A frame's letter is at its first corner, or else at the nearest part of its edge that's in sight.
-fn letter_place(corners: [Vec2]) -> Vec2 {
-  edge =
-    List.filled_by(400, k => corners[k / 100].mix(corners[(k / 100 + 1) % 4], F32(k % 100) / 100))
-  edge.min_by(at => (distance_from_sight(at), (at - corners[0]).length())) else corners[0]
-}
-
-// On a phone, the caption and the switches cover the top and bottom of the painting.
-fn distance_from_sight(at: Vec2) -> F32 {
-  (at - at.max(vec2(-108, -94)).min(vec2(108, 72))).length()
-}
+const knob_grips = [Grip.side, Grip.top, Grip.corner]
 
 view Knobs(id: StationId) {
-  for grip in [Grip.side, Grip.top, Grip.corner] {
+  for grip in knob_grips {
     at = on_screen(id, grip.place())
     <rect
       class="knob"

@@ -190,3 +190,25 @@ test "each frame's letter is in sight, and large enough to read" {
     }
   }
 }
+
+test "no caption, button, knob or other letter hides a letter, whichever station is chosen" {
+  set_time_limit(10m)
+  (width, height) = each((1280, 760), (900, 600), (390, 760))
+  tab = open_triangle()
+  tab.resize(width, height)
+
+  // The second time, a warning is under the caption.
+  for weight in [1, 0] {
+    set_weights(tab, "C", [weight, weight, weight])
+    for chosen in ["A", "B", "C"] {
+      tab.click("Station {chosen}")
+      circles = tab.bounding_boxes(css(".letter circle"))
+      others = browsing.covers(tab) + tab.bounding_boxes(css(".knob"))
+      expect circles.size == 3
+      for k, circle in circles {
+        expect is_inside(circle, tab.bounding_box(css("#painting")))
+        expect not (others + circles[..k]).any(other => other.overlaps(circle))
+      }
+    }
+  }
+}
