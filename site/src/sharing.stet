@@ -1,26 +1,40 @@
-// Keeps the network in the page's address, so that it outlasts a reload and can be sent to someone.
+// Keeps the network and the view in the page's address, so that they outlast a reload and can be
+// sent to someone.
 import browser
 import router
 import widgets/toasts
 import ./gesture
+import ./painting/bookmark
+import ./painting/lens
 import ./recipe
 import ./settings
 import ./studio
 import ./tour
+import ./viewport { whole_canvas }
 
 task open_from_address {
   text = router.query("network") else return
   if recipe.parse(text) is some(network) {
     tour.stop()
     studio.begin_with(network)
+    open_view()
   } else {
     toasts.show("The network in this address couldn't be read.", kind: :warning)
   }
 }
 
+fn open_view() {
+  text = router.query("view") else return
+  if bookmark.parse(text) is some(sight) {
+    lens.return_to(sight)
+  } else {
+    toasts.show("The view in this address couldn't be read.", kind: :warning)
+  }
+}
+
 task keep_in_address {
   run while not settings.is_on(:tour)
-  restart on studio.network, gesture.is_going_on
+  restart on studio.network, lens.sight, gesture.is_going_on
 
   if gesture.is_going_on { update_address_soon() } else { update_address() }
 }
@@ -36,7 +50,13 @@ action update_address_soon() {
 
 fn update_address() {
   text = recipe.write(studio.network)
-  if router.query("network") != text { router.replace("?network={text}") }
+  sight: Text? = if lens.sight == whole_canvas { none } else { bookmark.write(lens.sight) }
+  if router.query("network") == text and router.query("view") == sight { return }
+  if sight is some(written) {
+    router.replace("?network={text}&view={written}")
+  } else {
+    router.replace("?network={text}")
+  }
 }
 
 pub action copy_address() {

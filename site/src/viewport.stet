@@ -6,6 +6,12 @@ import ./rules/hull { Bounds, Spot, steps_per_unit }
 // The square reaches `reach` each way from `center`.
 pub data Viewport { center: Vec2 = Vec2.zero(), reach: F32 }
 
+// The painting's usual view.
+pub const whole_canvas = Viewport { reach: 1.15 }
+
+// Any closer, and so few tokens land in sight that the picture takes minutes to appear.
+pub const least_reach = whole_canvas.reach / 32
+
 // The square that has this side, in steps, and the box in its middle.
 pub fn Viewport.round(box: Bounds, side: Int) -> Viewport {
   center = on_canvas(box.low).mix(on_canvas(box.high), 0.5)

@@ -5,14 +5,9 @@ import ../gesture
 import ../rules/lasting
 import ../settings
 import ../studio
-import ../viewport { Viewport }
+import ../viewport { Viewport, least_reach, whole_canvas }
 import ./layout
 import ./overview
-
-const whole_canvas = Viewport { reach: 1.15 }
-
-// Any closer, and so few tokens land in sight that the picture takes minutes to appear.
-const least_reach = whole_canvas.reach / 32
 
 // Zooming out and panning always go this far, and further if Show all does.
 const usual_limit = whole_canvas.reach * 4
@@ -43,6 +38,8 @@ pub live can_zoom_out = @sight.reach < usual_limit or @sight.reach < @sight_of_a
 pub live is_close_up = @sight.reach < whole_canvas.reach / 1.9
 
 pub fn reset() { @sight = whole_canvas }
+
+pub fn return_to(saved: Viewport) { @sight = saved }
 
 // Leaving a close-up changes the caption, so this looks again once that has been drawn.
 pub action show_all() {

@@ -162,3 +162,88 @@ test "a view that an edit has left beyond the limits doesn't jump at the next pa
     all.reach,
   )
 }
+
+// ## In the address
+
+type Move = show_all | zoom_in | zoom_out | wheel | drag | pinch | tap_key | hold_key
+
+fn make(tab: BrowserTab, move: Move) {
+  match move {
+    :show_all => tab.click("Show all")
+    :zoom_in => tab.click("Zoom in")
+    :zoom_out => tab.click("Zoom out")
+    :wheel => for _ in 0..3 { tab.scroll_by(css("#easel"), 0, 100) }
+    :drag => stroke(tab, "#easel", [vec2(-80, -60), vec2(-70, -50), vec2(-33, -21)])
+    :pinch => {
+      for finger in [1, 2] { tab.finger_down(css("#easel"), -50 * F64(finger), 0, finger: finger) }
+      tab.finger_move(css("#easel"), -35, 0, finger: 1)
+      for finger in [1, 2] { tab.finger_up(finger) }
+    }
+
+    :tap_key => tab.press("shift+left")
+    :hold_key => {
+      tab.key_down("shift")
+      browsing.hold(tab, "left", 3)
+      tab.key_up("shift")
+    }
+  }
+}
+
+fn outlines(tab: BrowserTab) -> List<BoundingBox> { tab.bounding_boxes(css(".edge")) }
+
+test "every way of changing the view outlasts a reload that follows at once, and isn't for Undo" {
+  set_time_limit(5m)
+  tab = open_at(far_triangle())
+  tab.click("Zoom out")
+  before = outlines(tab)
+  make(tab, Move.all[each(0..Move.all.size)])
+  after = outlines(tab)
+  expect after != before and after.size == 3 and tab.is_disabled("Undo")
+  tab.reload()
+  expect outlines(tab) == after
+  expect not tab.is_visible(view_warning)
+}
+
+test "a long scroll is in the address once it stops, and not at every step" {
+  set_time_limit(5m)
+  tab = open_at(patterns.triangle())
+  for _ in 0..10 { tab.scroll_by(css("#easel"), 0, 5) }
+  address = tab.address()
+  for _ in 0..3 { tab.scroll_by(css("#easel"), 0, 5) }
+  expect tab.address() == address
+  after = outlines(tab)
+  wait(160ms)
+  tab.reload()
+  expect outlines(tab) == after
+}
+
+test "a pattern opens at the usual view, with an address that has none" {
+  set_time_limit(2m)
+  tab = open_at(far_triangle())
+  tab.click("Frames")
+  tab.click("Show all")
+  tab.reload()
+  expect is_about(sight_in(tab, far_triangle()), 19, 19, 1.15)
+  tab.click("Triangle")
+  expect tab.address() == address_of(patterns.triangle())
+  tab.reload()
+  expect is_about(sight_in(tab, patterns.triangle()), 0, 0, 1.15)
+}
+
+const view_warning = "The view in this address couldn't be read."
+const network_warning = "The network in this address couldn't be read."
+
+test "if only the view is damaged, the network opens at the usual view, with a warning" {
+  set_time_limit(2m)
+  tab = open_tab("{address_of(far_triangle())}&view{each("", "=", "=19_19_1.1", "=19_1%9_1.15r")}")
+  expect tab.is_visible(view_warning) and not tab.is_visible(network_warning)
+  expect is_about(sight_in(tab, far_triangle()), 0, 0, 1.15)
+  expect tab.address() == address_of(far_triangle())
+}
+
+test "the view of a damaged network isn't used" {
+  set_time_limit(2m)
+  tab = open_tab("/?network=0.0&view=19_19_1.15r")
+  expect tab.is_visible(network_warning) and not tab.is_visible(view_warning)
+  expect is_about(sight_in(tab, Pattern.fern.network()), 0, 0, 1.15)
+}
