@@ -44,3 +44,22 @@ pub fn side_to_clear(box: Bounds, inside: Room, beside: [Room], shorter: Pixels)
 
   least
 }
+
+// The side at which a box has a margin of 5% of a poster, unless that's closer than `closest`.
+pub fn side_with_margin(box: Bounds, poster: Room, closest: Int) -> Int {
+  require closest >= 100
+  spec width = box.width() * 100
+  spec height = box.height() * 100
+  spec shorter = min(poster.width, poster.height)
+  claim result >= closest
+
+  // There's at least 3% at every edge, and no more than 7% at two of them.
+  claim fits(width, poster.width * 94, result, shorter)
+    and fits(height, poster.height * 94, result, shorter)
+  claim result == closest
+    or not fits(width, poster.width * 86, result, shorter)
+    or not fits(height, poster.height * 86, result, shorter)
+
+  inside = Room { width: poster.width * 9, height: poster.height * 9 }
+  max(side_to_clear(box, inside, [], min(poster.width, poster.height) * 10), closest)
+}
