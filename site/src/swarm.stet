@@ -132,7 +132,7 @@ fn pass_stations(edit loads: gpu.Buffer<Load>, tokens: gpu.Buffer<Token>, networ
 }
 
 // What a station does to a mark. `dye` is how much of the mark's tint it replaces with its own.
-data Effect { shape: Affine, tint: Vec2, dye: F32 }
+pub data Effect { shape: Affine, tint: Vec2, dye: F32 }
 
 // A station that barely shrinks also barely dyes. So a part's color tells of the last few hops
 // that placed it, and a long spiral changes color slowly.
@@ -141,11 +141,11 @@ fn Effect.new(station: Station) -> Effect {
   Effect { shape, tint: ink.tint_of(station.hue), dye: 1 - shape.area().pow(0.55) }
 }
 
-fn Effect.apply(self, mark: Mark) -> Mark {
+pub fn Effect.apply(self, mark: Mark) -> Mark {
   Mark { at: @shape.apply(mark.at), tint: mark.tint.mix(@tint, @dye) }
 }
 
-fn effects_of(network: Network) -> [Effect; most_stations] {
+pub fn effects_of(network: Network) -> [Effect; most_stations] {
   unused = Effect { shape: Affine.square(Vec2.zero(), 0), tint: Vec2.zero(), dye: 0 }
   var effects = [unused; most_stations]
   for id, slot in network.slots {

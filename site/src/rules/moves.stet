@@ -149,7 +149,7 @@ fn Token.roll(edit self) -> u32 {
 }
 
 // This is Chris Wellons's hash, lowbias32.
-fn scramble(take bits: u32) -> u32 {
+pub fn scramble(take bits: u32) -> u32 {
   bits = (bits ^ (bits >> 16)) *% 0x7feb352d
   bits = (bits ^ (bits >> 15)) *% 0x846ca68b
   bits ^ (bits >> 16)
