@@ -5,6 +5,7 @@ import widgets/tooltips
 import ./inspector { Inspector }
 import ./keys
 import ./painting/easel { Easel }
+import ./poster/form { PosterDialog }
 import ./rules/draft { Draft }
 import ./stage
 import ./studio
@@ -37,6 +38,9 @@ fn press_key(event: KeyEvent) {
   // A drag has to end in the network that it began in.
   if easel.is_dragging or board.is_stroking { return }
 
+  // The page hears keys from behind a dialog, if nothing in that has the focus.
+  if form.is_open { return }
+
   // A key that's held down is one gesture, however often it repeats.
   if not event.repeat { begin_gesture() }
   keys.press(event)
@@ -63,6 +67,7 @@ view Page() {
       </Panes>
     </main>
     <keys.Help/>
+    <PosterDialog/>
     <toasts.ToastList/>
     <tooltips.Tooltips/>
   </div>

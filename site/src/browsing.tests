@@ -107,6 +107,7 @@ pub fn is_inside(box: BoundingBox, outer: BoundingBox) -> Bool {
 
 // The captions and buttons that lie over the painting.
 pub fn covers(tab: BrowserTab) -> List<BoundingBox> {
-  boxes = tab.bounding_boxes(css(".story, .bare, .switches, [aria-label^=Zoom], [aria-label='Show all']"))
+  boxes =
+    tab.bounding_boxes(css(".story, .bare, .switches, [aria-label^=Zoom], [aria-label='Show all']"))
   boxes.filter(box => box.width > 0)
 }

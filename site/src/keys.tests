@@ -62,7 +62,8 @@ fn open_frame(numbers: [Int]) -> BrowserTab {
 
 fn chosen_frame(tab: BrowserTab) -> List<Int> {
   wait(1s)
-  network = recipe.parse(tab.address().cut('&').0.cut('=').1 else "") else panic("the address has a network")
+  network = recipe.parse(tab.address().cut('&').0.cut('=').1 else "")
+    else panic("the address has a network")
   frame = network.slots[1]?.frame else panic("B is still there")
   [frame.center.x, frame.center.y, frame.across.x, frame.across.y, frame.down.x, frame.down.y]
 }

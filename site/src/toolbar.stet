@@ -2,6 +2,7 @@
 import icons { Icon }
 import ./keys
 import ./patterns { Pattern }
+import ./poster/form
 import ./sharing
 import ./stage
 import ./studio
@@ -35,6 +36,7 @@ pub view Toolbar() {
     <Tool label="Save the picture" disabled={stage.has_gpu != true} on.click={stage.save_picture()}>
       <Icon name={icons.download}/>
     </Tool>
+    <Tool label="Make a poster" on.click={form.open()}><Icon name={icons.image}/></Tool>
     <Tool label="Help" on.click={keys.show_help()}><Icon name={icons.circle_question_mark}/></Tool>
   </header>
 }

@@ -36,7 +36,7 @@ pub fn Film.new(width: Extent, height: Extent) -> Film {
   }
 }
 
-fn blank(width: Extent, height: Extent, format: Format) -> Texture {
+pub fn blank(width: Extent, height: Extent, format: Format) -> Texture {
   sampler = Sampler { smooth: false, repeats: false, mipmaps: false }
   graphics.create_texture_by_drawing(width, height, transparent, (edit _) => {}, format, sampler)
 }
@@ -102,6 +102,6 @@ fn blend(average: Rgba, fresh: Rgba, rounds: F32, share: F32) -> Rgba {
 }
 
 // If every token stamps the same pixel, a 16-bit float may overflow, and infinity would never fade.
-fn finite(stamps: Rgba) -> Rgba {
+pub fn finite(stamps: Rgba) -> Rgba {
   stamps.rgb().min(gray(60_000)).with_alpha(min(stamps.a, 60_000))
 }

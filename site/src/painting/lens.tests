@@ -175,7 +175,10 @@ fn make(tab: BrowserTab, move: Move) {
     :wheel => for _ in 0..3 { tab.scroll_by(css("#easel"), 0, 100) }
     :drag => stroke(tab, "#easel", [vec2(-80, -60), vec2(-70, -50), vec2(-33, -21)])
     :pinch => {
-      for finger in [1, 2] { tab.finger_down(css("#easel"), -50 * F64(finger), 0, finger: finger) }
+      for finger in [1, 2] {
+        tab.finger_down(css("#easel"), -50 * F64(finger), 0, finger: finger)
+      }
+
       tab.finger_move(css("#easel"), -35, 0, finger: 1)
       for finger in [1, 2] { tab.finger_up(finger) }
     }

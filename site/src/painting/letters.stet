@@ -9,7 +9,8 @@ const knob_half = vec2(2.5, 2.5)
 // Returns a place for each frame, given its corners. Each letter keeps clear of those before it.
 pub fn places(frames: [List<Vec2>], knobs: [Vec2], pane: Layout) -> List<Vec2> {
   scale = 230 / pane.shorter_side()
-  var taken = pane.covers.map(cover => Patch { center: cover.center * scale, half: cover.half * scale })
+  var taken =
+    pane.covers.map(cover => Patch { center: cover.center * scale, half: cover.half * scale })
   for center in knobs { taken.push(Patch { center, half: knob_half }) }
 
   var found = List<Vec2>()
@@ -25,10 +26,15 @@ pub fn places(frames: [List<Vec2>], knobs: [Vec2], pane: Layout) -> List<Vec2> {
 // A letter is at its frame's first corner, or else at the nearest part of its edge that's in sight.
 fn place(corners: [Vec2], taken: [Patch], pane_half: Vec2) -> Vec2 {
   first = corners[0]
-  if depth_hidden(first, taken, pane_half) == 0 and distance_from_middle_part(first) == 0 { return first }
+  if depth_hidden(first, taken, pane_half) == 0 and distance_from_middle_part(first) == 0 {
+    return first
+  }
+
   edge =
     List.filled_by(400, k => corners[k / 100].mix(corners[(k / 100 + 1) % 4], F32(k % 100) / 100))
-  edge.min_by(at => (depth_hidden(at, taken, pane_half), distance_from_middle_part(at), (at - first).length())) else first
+  edge.min_by(
+    at => (depth_hidden(at, taken, pane_half), distance_from_middle_part(at), (at - first).length())
+  ) else first
 }
 
 // How far a letter here would reach under other things, and beyond the pane.

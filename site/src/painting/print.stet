@@ -5,7 +5,7 @@ import shading { Rgb, Rgba, Vec2, black, exp, gray, ln, rgb, rgba, sqrt, transpa
 const paper = rgb(0.0025, 0.0035, 0.006)
 
 // The light meter reads a square of patches, and a square of pixels in each of them.
-const meter_side = 16
+pub const meter_side = 16
 
 pub fn show(take frame: Frame, stamps: Texture) {
   typical = meter(edit frame, stamps)
@@ -19,18 +19,24 @@ pub fn show(take frame: Frame, stamps: Texture) {
     }),
   )
 
-  frame.render_to_screen(black, (edit pass) => pass.fill(pixel => {
-    glow = light.sample(pixel.uv, 2.5) * 0.1 + light.sample(pixel.uv, 5.5) * 0.06
-    paper + (light.sample(pixel.uv) + glow).rgb().map(amount => 1 - exp(-amount))
-  }))
+  frame.render_to_screen(black, (edit pass) => pass.fill(pixel => on_dark_paper(light, pixel.uv)))
 }
 
-// Counts range over many powers of ten, so brightness follows their logarithm. The busiest pixels
-// also turn toward white.
-fn light_of(stamps: Rgba, typical: F32) -> Rgb {
-  color = stamps.rgb() / max(stamps.a, 1e-9)
-  brightness = ln(1 + 1.5 * stamps.a / typical)
-  (color + white * (0.012 * brightness * brightness)) * brightness
+// The glow reaches twice as far for each 1 that's added to `blur`.
+pub fn on_dark_paper(light: Texture, uv: Vec2, blur: F32 = 0) -> Rgb {
+  glow = light.sample(uv, 2.5 + blur) * 0.1 + light.sample(uv, 5.5 + blur) * 0.06
+  paper + (light.sample(uv) + glow).rgb().map(amount => 1 - exp(-amount))
+}
+
+pub fn mean_color(stamps: Rgba) -> Rgb { stamps.rgb() / max(stamps.a, 1e-9) }
+
+// Counts range over many powers of ten, so this follows their logarithm.
+pub fn strength_of(stamps: Rgba, typical: F32) -> F32 { ln(1 + 1.5 * stamps.a / typical) }
+
+// The busiest pixels turn toward white.
+pub fn light_of(stamps: Rgba, typical: F32) -> Rgb {
+  brightness = strength_of(stamps, typical)
+  (mean_color(stamps) + white * (0.012 * brightness * brightness)) * brightness
 }
 
 // Returns one pixel, whose red is a typical count for the painted parts. Exposing for that makes a
@@ -44,25 +50,33 @@ fn meter(edit frame: Frame, stamps: Texture) -> Texture {
     (edit pass) => { pass.fill(pixel => read_patch(stamps, pixel.uv)) },
   )
 
-  frame.render_to_texture(1, 1, transparent, format: :r32_float, (edit pass) => pass.fill(_ => {
-    var sums = transparent
-    for k in 0..meter_side * meter_side { sums += patches.load(k % meter_side, k / meter_side) }
-
-    // Empty pixels add to neither sum, so they don't affect the ratio.
-    gray(max((sums.r / max(sums.g, 1e-9)).powi(4), 1e-4))
-  }))
+  frame.render_to_texture(1, 1, transparent, format: :r32_float, (edit pass) => {
+    pass.fill(_ => gray(typical_count(patches)))
+  })
 }
 
-// Adds up the square roots of the counts as red, and their fourth roots as green.
+pub fn typical_count(patches: Texture) -> F32 {
+  var sums = transparent
+  for k in 0..meter_side * meter_side { sums += patches.load(k % meter_side, k / meter_side) }
+
+  // Empty pixels add to neither sum, so they don't affect the ratio.
+  max((sums.r / max(sums.g, 1e-9)).powi(4), 1e-4)
+}
+
 fn read_patch(stamps: Texture, middle: Vec2) -> Rgb {
   size = vec2(F32(stamps.width), F32(stamps.height))
   var sums = black
   for k in 0..meter_side * meter_side {
     within = vec2(F32(k % meter_side), F32(k / meter_side)) / meter_side - 0.5
     at = (middle + within / meter_side) * size
-    root = sqrt(stamps.load(at.x.to_int_clamped(0, 16383), at.y.to_int_clamped(0, 16383)).a)
-    sums += rgb(root, sqrt(root), 0)
+    sums += reading(stamps.load(at.x.to_int_clamped(0, 16383), at.y.to_int_clamped(0, 16383)))
   }
 
   sums
+}
+
+// The square root of a pixel's count as red, and its fourth root as green.
+pub fn reading(stamps: Rgba) -> Rgb {
+  root = sqrt(stamps.a)
+  rgb(root, sqrt(root), 0)
 }

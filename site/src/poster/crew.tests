@@ -1,4 +1,3 @@
-import shading { vec2 }
 import ../browsing { far_triangle }
 import ../patterns { Pattern }
 import ../swarm { Swarm }

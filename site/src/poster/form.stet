@@ -1,0 +1,143 @@
+// The dialog that makes a poster.
+import browser
+import widgets/dialog
+import ../painting/layout
+import ../painting/lens
+import ../rules/lasting
+import ../stage
+import ../studio
+import ../tour
+import ../words
+import ./plan { Paper, Plan }
+import ./press
+
+table Area       | label: Str {
+  whole_painting | "Whole painting"
+  this_view      | "This view"
+}
+
+const preview_side = 320
+
+pub var is_open = false
+
+var typed_width = "2000"
+var typed_height = "2000"
+var paper = Paper.dark
+var area = Area.whole_painting
+
+live painting = if @is_open { lasting.bounds(studio.network) } else { none }
+live wanted = make_plan()
+
+fn make_plan() -> Plan? {
+  box = try @painting
+  (width, height) = (try plan.parse_side(@typed_width), try plan.parse_side(@typed_height))
+  camera = match @area {
+    :whole_painting => plan.whole_painting(box, width, height)
+    :this_view => plan.this_view(lens.sight, layout.pane.size, width, height)
+  }
+
+  Plan { network: studio.network, width, height, paper: @paper, camera }
+}
+
+pub fn open() {
+  tour.stop()
+  @is_open = true
+}
+
+fn close() { @is_open = false }
+
+pub view PosterDialog() {
+  if not @is_open { return }
+
+  <dialog.AlertDialog class="poster" role="dialog" aria-label="Make a poster" on.close={close()}>
+    <h2>"Make a poster"</h2>
+    <form>
+      <Preview/>
+      <fieldset class="choices">
+        <div class="sides">
+          <SideField label="Width" typed={edit @typed_width}/>
+          <SideField label="Height" typed={edit @typed_height}/>
+        </div>
+        <fieldset>
+          <legend>"Paper"</legend>
+          for choice in Paper.all {
+            <label>
+              <input
+                type="radio"
+                name="paper"
+                checked={@paper == choice}
+                on.change={@paper = choice}
+              />
+              {choice.label}
+            </label>
+          }
+        </fieldset>
+        <fieldset>
+          <legend>"Area"</legend>
+          for choice in Area.all {
+            <label>
+              <input type="radio" name="area" checked={@area == choice} on.change={@area = choice}/>
+              {choice.label}
+            </label>
+          }
+        </fieldset>
+      </fieldset>
+      <footer>
+        <button type="button" on.click={close()}>"Cancel"</button>
+      </footer>
+    </form>
+  </dialog.AlertDialog>
+}
+
+view SideField(label: Str, edit typed: Text) {
+  live is_wrong = plan.parse_side(@typed) is none
+
+  <div>
+    <label>
+      {label}
+      <input
+        inputmode="numeric"
+        autocomplete="off"
+        aria-invalid={@is_wrong}
+        aria-describedby="mistake-{label}"
+        value={edit @typed}
+      />
+    </label>
+    <small id="mistake-{label}" class.danger={@is_wrong} role="status">
+      if @is_wrong { "{label} must be a whole number from 200 to 4000." } else { "pixels" }
+    </small>
+  </div>
+}
+
+view Preview() {
+  var canvas: HTMLCanvasElement? = none
+  var shown: Plan? = none
+  live small = @wanted?.shrunk_to(preview_side)
+
+  task draw {
+    run while stage.has_gpu == true and @canvas is some(target) and @small is some(planned)
+    restart on @small
+
+    picture = await press.run(planned, _ => {})
+    target.width = planned.width
+    target.height = planned.height
+    target.get_context("2d")?.draw_image(picture, 0, 0)
+    @shown = planned
+  }
+
+  <div class="preview">
+    if @painting is none {
+      <p class="warning">{words.why_bare(studio.network)}</p>
+    } else {
+      <canvas
+        id="preview"
+        width="1"
+        height="1"
+        role="img"
+        aria-label="Preview"
+        class.stale={@shown != @small}
+        on.mount={@canvas = element}
+      ></canvas>
+    }
+  </div>
+}
