@@ -1,6 +1,8 @@
 .poster { width: 42rem; }
 form { display: grid; grid-template-columns: 20rem minmax(0, 1fr); gap: 1rem 1.5rem; }
-footer { grid-column: 1 / -1; }
+footer { grid-column: 1 / -1; display: flex; flex-flow: row wrap; align-items: center; }
+.news { display: flex; flex: 1; align-items: center; gap: 0.5rem; font-variant-numeric: tabular-nums; }
+progress { flex: 1; }
 
 .preview { display: grid; place-items: center; height: 20rem; text-align: center; }
 
@@ -24,4 +26,6 @@ small { display: block; margin-top: 0.25rem; }
   form { grid-template-columns: minmax(0, 1fr); gap: 0.75rem; }
   .preview { height: 13rem; }
   canvas { max-height: 13rem; }
+  .news { flex-basis: 100%; min-height: 1.5rem; }
+  footer button { flex: 1; }
 }

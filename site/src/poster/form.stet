@@ -1,5 +1,6 @@
 // The dialog that makes a poster.
 import browser
+import tasks
 import widgets/dialog
 import ../painting/layout
 import ../painting/lens
@@ -44,16 +45,59 @@ pub fn open() {
   @is_open = true
 }
 
-fn close() { @is_open = false }
+fn close() {
+  save.stop()
+  (@is_open, @outcome) = (false, none)
+}
+
+// ## Saving
+
+table Outcome | message: Str {
+  saved       | "Saved as hops-poster.png."
+  lost        | "The GPU was lost, so no poster was saved."
+  too_large   | "The GPU couldn't manage a poster of this size. Try a smaller one."
+}
+
+var progress = 0.0
+var outcome: Outcome? = none
+live can_save = @wanted is not none and stage.has_gpu == true and not save.running
+
+action save() {
+  skip if running
+
+  planned = @wanted else return
+  (@progress, @outcome) = (0, none)
+
+  // Running out of memory is a panic, whether it's the GPU's or the page's.
+  await tasks.isolated(() => {
+    sheet = await press.run(planned, done => @progress = done)
+    picture = await sheet.convert_to_blob(type: "image/png")
+    Files.download(File([picture], "hops-poster.png"))
+  }) catch _ {
+    @outcome = :too_large
+    return
+  }
+
+  @outcome = :saved
+}
+
+task give_up_without_gpu {
+  run while save.running and stage.has_gpu != true
+
+  save.stop()
+  @outcome = :lost
+}
+
+// ## The dialog
 
 pub view PosterDialog() {
   if not @is_open { return }
 
   <dialog.AlertDialog class="poster" role="dialog" aria-label="Make a poster" on.close={close()}>
     <h2>"Make a poster"</h2>
-    <form>
+    <form on.submit={if @can_save { save() }}>
       <Preview/>
-      <fieldset class="choices">
+      <fieldset class="choices" disabled={save.running} on.input={@outcome = none}>
         <div class="sides">
           <SideField label="Width" typed={edit @typed_width}/>
           <SideField label="Height" typed={edit @typed_height}/>
@@ -83,10 +127,27 @@ pub view PosterDialog() {
         </fieldset>
       </fieldset>
       <footer>
-        <button type="button" on.click={close()}>"Cancel"</button>
+        <Status/>
+        <button type="button" on.click={close()}>
+          if @outcome == :saved { "Close" } else { "Cancel" }
+        </button>
+        <button class="primary" disabled={not @can_save}>"Save"</button>
       </footer>
     </form>
   </dialog.AlertDialog>
+}
+
+view Status() {
+  <div class="news" role="status">
+    if save.running {
+      <progress aria-label="Making the poster" value={@progress}></progress>
+      <span aria-hidden="true">"{(@progress * 100).floor().to_fixed(0)}%"</span>
+    } else if @outcome is some(ending) {
+      <span class.danger={ending != :saved}>{ending.message}</span>
+    } else if stage.has_gpu != true {
+      <span class="warning">"There's no GPU to make a poster with."</span>
+    }
+  </div>
 }
 
 view SideField(label: Str, edit typed: Text) {

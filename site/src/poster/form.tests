@@ -1,6 +1,9 @@
-import test_tabs { BrowserTab, TestColor, becomes_true, css, open_tab, wait }
-import ../browsing { address_of, brightness, visit_with_gpu }
+import test_tabs { BoundingBox, BrowserTab, TestColor, becomes_true, css, open_tab, role, wait }
+import ../browsing {
+  address_of, brightness, is_inside, look_after, paint_at, triangle_without, visit_with_gpu,
+}
 import ../patterns
+import ../rules/links { StationId }
 
 with test_tabs
 
@@ -72,4 +75,81 @@ test "the preview follows the shape, the paper and the area" {
   expect preview_at(tab, 0.35, 0.947).b > preview_at(tab, 0.35, 0.947).r + 40
   tab.click("This view")
   expect preview_at(tab, 0.35, 0.864).r > preview_at(tab, 0.35, 0.864).g + 40
+}
+
+test "a size that isn't a whole number from 200 to 4000 gets a message, and can't be saved" {
+  set_time_limit(10m)
+  tab = visit_with_gpu(address_of(patterns.triangle()))
+  tab.set_frame_rate(1)
+  tab.click("Make a poster")
+  for side in ["Width", "Height"] {
+    message = "{side} must be a whole number from 200 to 4000."
+    for typed in ["199", "4001", "500.5", ""] {
+      tab.type(side, typed)
+      tab.press("enter")
+      expect tab.is_visible(message) and tab.is_disabled("Save") and tab.count(css("progress")) == 0
+    }
+
+    tab.type(side, "200")
+    expect not tab.is_visible(message) and tab.is_enabled("Save")
+  }
+}
+
+test "with no lasting painting, Save is off and the dialog says why" {
+  set_time_limit(5m)
+  cuts: List<(StationId, StationId)> = List.filled_by(9, k => (k / 3, k % 3))
+  tab = visit_with_gpu(address_of(triangle_without(cuts)))
+  tab.click("Make a poster")
+  for chosen in ["This view", "Whole painting"] {
+    tab.click(chosen)
+    expect tab.is_disabled("Save")
+    expect tab.texts(css("dialog p"))
+      == ["Every token ends up waiting, so nothing is painted. Draw a link out."]
+  }
+}
+
+type Ending = escape | cancel | lose_gpu
+
+test "Escape, Cancel or a lost GPU ends a large poster with no file, and the painting goes on" {
+  set_time_limit(20m)
+  tab = visit_with_gpu(address_of(patterns.triangle()))
+  tab.click("Station A")
+  tab.click("Make a poster")
+  for side in ["Width", "Height"] { tab.type(side, "4000") }
+  tab.click("Save")
+  before = tab.texts(css(".news"))
+  wait(10ms)
+  expect tab.is_visible(role(:progressbar)) and tab.texts(css(".news")) != before
+
+  // Save has just been disabled, so the focus is nowhere in the dialog.
+  tab.press("delete")
+  match each(Ending.escape, :cancel, :lose_gpu) {
+    :escape => tab.press("escape")
+    :cancel => tab.click("Cancel")
+    :lose_gpu => {
+      tab.lose_gpu(missing_for: 100ms)
+      expect becomes_true(1s, () => tab.is_visible("The GPU was lost, so no poster was saved."))
+      expect tab.is_disabled("Save")
+      expect becomes_true(5s, () => tab.is_enabled("Save"))
+      tab.click("Cancel")
+    }
+  }
+
+  // That's longer than the rest of the poster would have taken.
+  look_after(tab, 2s)
+  expect tab.downloads().is_empty() and tab.count(css("dialog")) == 0
+  expect brightness(paint_at(tab, 0.12, -0.653)) > 80 and tab.is_visible("100,000 tokens")
+  expect tab.address() == address_of(patterns.triangle()) and tab.is_disabled("Undo")
+}
+
+test "each choice, the preview and Save are in sight on a phone, even with two messages" {
+  set_time_limit(2m)
+  tab = open_dialog("/")
+  (width, height) = each((390, 760), (900, 600), (1280, 760))
+  tab.resize(width, height)
+  for side in ["Width", "Height"] { tab.type(side, "1") }
+  whole = tab.bounding_box(css("dialog"))
+  expect is_inside(whole, BoundingBox { x: 0, y: 0, width: F64(width), height: F64(height) })
+  parts = tab.bounding_boxes(css("dialog :is(.preview, label, small, button)"))
+  expect parts.size == 12 and parts.all(part => is_inside(part, whole))
 }
