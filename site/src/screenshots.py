@@ -1,6 +1,8 @@
 #!/usr/bin/env python3
 # Answers the Screenshots port of looks.tests, a line of JSON at a time. A test's disk is a fake, so
-# it can't read back the pictures that it takes.
+# it can't read back the pictures that it takes. It also answers the Pictures port of
+# poster/posters.tests, since a test has nothing to decode a PNG file with.
+import base64
 import functools
 import json
 import struct
@@ -13,7 +15,8 @@ def paeth(left, above, corner):
     return min((left, above, corner), key=lambda value: abs(guess - value))
 
 
-# Returns the rows of one of Chromium's PNG files, as lists of (red, green, blue).
+# Returns the rows of one of Chromium's PNG files, as lists of (red, green, blue), and alpha if
+# the file has that.
 @functools.cache
 def rows_of(png):
     width, height, depth, kind = struct.unpack(">IIBB", png[16:26])
@@ -34,7 +37,7 @@ def rows_of(png):
             left, up = row[k - step], above[k]
             guess = paeth(left, up, above[k - step]) if method == 4 else (0, left, up, (left + up) // 2)[method]
             row[k] = (row[k] + guess) % 256
-        rows.append([row[k : k + 3] for k in range(step, len(row), step)])
+        rows.append([row[k : k + step] for k in range(step, len(row), step)])
         above = row
 
     return rows
@@ -47,11 +50,19 @@ def pixels(name, x, y, width, height):
     return [
         {"r": r, "g": g, "b": b, "a": 255}
         for row in rows[y : y + height]
-        for r, g, b in row[x : x + width]
+        for r, g, b, *_ in row[x : x + width]
     ]
 
 
+def decode(png):
+    rows = rows_of(base64.b64decode(png))
+    rgba = b"".join((pixel + b"\xff")[:4] for row in rows for pixel in row)
+    return {"width": len(rows[0]), "height": len(rows), "rgba": base64.b64encode(rgba).decode()}
+
+
+operations = {"Screenshots.pixels": pixels, "Pictures.decode": decode}
+
 for line in sys.stdin:
     request = json.loads(line)
-    answer = pixels(*request["args"]) if "op" in request else None
+    answer = operations[request["op"]](*request["args"]) if "op" in request else None
     print(json.dumps({"ok": answer}), flush=True)
