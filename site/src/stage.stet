@@ -5,6 +5,7 @@ import math { tau }
 import widgets/toasts
 import ./breeze { Breeze }
 import ./painting/lens
+import ./poster/form
 import ./rules/links { most_stations }
 import ./rules/network { Network }
 import ./settings
@@ -83,7 +84,19 @@ task play {
       publish_census(world.swarm.census(), studio.network)
       next_census = now + census_milliseconds
     }
+
+    if form.is_open {
+      await give_way(world.swarm.tokens.count(token => token.is_strolling))
+    }
   }
+}
+
+// On a slow GPU, frames would pile up and leave a poster almost none of its time. So this waits for
+// the `last` of a frame's work, and then for as long again.
+fn give_way(last: gpu.Value<u32>) {
+  started = Clock.monotonic()
+  _ = await last.read()
+  await sleep(Clock.monotonic() - started)
 }
 
 // The counts are all started before any is awaited, so that they're of the same moment.

@@ -4,6 +4,10 @@ import shading { Rgb, Rgba, Vec2, black, exp, gray, ln, rgb, rgba, sqrt, transpa
 
 const paper = rgb(0.0025, 0.0035, 0.006)
 
+// The mipmaps that the glows come from.
+pub const near_glow = 2.5
+pub const far_glow = 5.5
+
 // The light meter reads a square of patches, and a square of pixels in each of them.
 pub const meter_side = 16
 
@@ -19,13 +23,15 @@ pub fn show(take frame: Frame, stamps: Texture) {
     }),
   )
 
-  frame.render_to_screen(black, (edit pass) => pass.fill(pixel => on_dark_paper(light, pixel.uv)))
+  frame.render_to_screen(black, (edit pass) => pass.fill(pixel => {
+    at = pixel.uv
+    on_dark_paper(light.sample(at), light.sample(at, near_glow), light.sample(at, far_glow))
+  }))
 }
 
-// The glow reaches twice as far for each 1 that's added to `blur`.
-pub fn on_dark_paper(light: Texture, uv: Vec2, blur: F32 = 0) -> Rgb {
-  glow = light.sample(uv, 2.5 + blur) * 0.1 + light.sample(uv, 5.5 + blur) * 0.06
-  paper + (light.sample(uv) + glow).rgb().map(amount => 1 - exp(-amount))
+// `near` and `far` are the mean light round the pixel, which makes it glow.
+pub fn on_dark_paper(light: Rgba, near: Rgba, far: Rgba) -> Rgb {
+  paper + (light + near * 0.1 + far * 0.06).rgb().map(amount => 1 - exp(-amount))
 }
 
 pub fn mean_color(stamps: Rgba) -> Rgb { stamps.rgb() / max(stamps.a, 1e-9) }

@@ -5,6 +5,7 @@ footer { grid-column: 1 / -1; display: flex; flex-flow: row wrap; align-items: c
 progress { flex: 1; }
 
 .preview { display: grid; place-items: center; height: 20rem; text-align: center; }
+.preview > * { grid-area: 1 / 1; }
 
 /* The squares show through clear paper. */
 canvas {

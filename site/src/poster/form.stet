@@ -199,6 +199,9 @@ view Preview() {
         class.stale={@shown != @small}
         on.mount={@canvas = element}
       ></canvas>
+      if @small is not none and @shown != @small and stage.has_gpu == true {
+        <span class="spinner"></span>
+      }
     }
   </div>
 }

@@ -1,6 +1,23 @@
-// How a pixel's stamps look on the papers that don't glow. Each gives a color and its alpha.
-import shading { Rgb, Rgba, exp, gray, rgb, transparent }
+// How a poster's stamps look on each paper.
+import graphics { Texture }
+import shading { Rgb, Rgba, Vec2, exp, gray, log2, transparent, vec2 }
 import ../painting/print
+
+// The glow is as wide for the poster as the page's is for a pane of 640 pixels. The far one is the
+// mean of nine samples, since a single one would show a mipmap's squares at this size.
+pub fn on_dark(light: Texture, pixel: Vec2) -> Rgb {
+  size = vec2(F32(light.width), F32(light.height))
+  longer = max(size.x, size.y)
+  wider = log2(longer / 640)
+  var far = transparent
+  for k in 0..9 {
+    aside = vec2(F32(k % 3 - 1), F32(k / 3 - 1)) * (longer / 32)
+    far += light.sample((pixel + aside).over(size), print.far_glow + wider - 0.5) / 9
+  }
+
+  at = pixel.over(size)
+  print.on_dark_paper(light.sample(at), light.sample(at, max(print.near_glow + wider, 0)), far)
+}
 
 // The page's colors are all light, and yellow would be lost on white. So each is darkened to an ink
 // that lets through this much of the paper's light.

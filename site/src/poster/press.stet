@@ -2,7 +2,7 @@
 import browser
 import gpu
 import graphics { Extent, Sampler, Texture }
-import shading { Rgba, black, gray, log2, transparent, vec2 }
+import shading { Rgba, black, gray, transparent, vec2 }
 import ../ink
 import ../painting/film
 import ../painting/print { meter_side }
@@ -133,16 +133,10 @@ fn print_strip(
   typical: Texture,
   light: Texture?,
 ) {
-  size = vec2(F32(plan.width), F32(plan.height))
-
-  // The glow is as wide for the poster as the page's is for a pane of 640 pixels.
-  blur = log2(max(size.x, size.y) / 640)
   is_white = plan.paper == :white
   strip.redraw(transparent, (edit pass) => {
     if light is some(lit) {
-      pass.fill(
-        pixel => print.on_dark_paper(lit, vec2(pixel.x, pixel.y + F32(top)).over(size), blur: blur)
-      )
+      pass.fill(pixel => inks.on_dark(lit, vec2(pixel.x, pixel.y + F32(top))))
     } else {
       pass.fill_with_alpha(:replace, pixel => {
         (here, usual) = (stamps.load(pixel.column(), pixel.row() + top), typical.load(0, 0).r)
