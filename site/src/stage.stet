@@ -14,6 +14,9 @@ import ./world { World }
 
 const census_milliseconds = 500.0
 
+// This is WebGPU's flag for a texture that can be drawn on.
+const render_attachment = 0x10
+
 pub var has_gpu: Bool? = none
 
 // How many tokens each station had when they were last counted. An empty slot has none, so a token
@@ -30,6 +33,21 @@ live is_breezy = (settings.is_on(:breeze) or settings.is_on(:tour)) and not lens
 pub fn show_traffic_on(canvas: HTMLCanvasElement) { @traffic_canvas = canvas }
 
 pub fn paint_on(canvas: HTMLCanvasElement) { @painting_canvas = canvas }
+
+// Whether the GPU has the memory for this many textures of 16-bit floats. It has to be asked first,
+// since drawing on one that it couldn't make would stop the whole world.
+pub fn has_room_for(count: Int, width: Int, height: Int) -> Bool {
+  context = @painting_canvas?.get_context("webgpu") else return true
+  if not context.supports("getConfiguration") { return true }
+  device = context.get_configuration()?.device else return true
+  device.push_error_scope(:out_of_memory)
+  trials = List.filled_by(count, _ => {
+    device.create_texture(size: [width, height], format: :rgba16float, usage: render_attachment)
+  })
+
+  for trial in trials { trial.destroy() }
+  (await device.pop_error_scope() catch _ { return false }) is none
+}
 
 pub action save_picture() {
   skip if running

@@ -67,8 +67,12 @@ action save() {
 
   planned = @wanted else return
   (@progress, @outcome) = (0, none)
+  if not await stage.has_room_for(press.textures_for(planned), planned.width, planned.height) {
+    @outcome = :too_large
+    return
+  }
 
-  // Running out of memory is a panic, whether it's the GPU's or the page's.
+  // Memory may still run out, and that's a panic.
   await tasks.isolated(() => {
     sheet = await press.run(planned, done => @progress = done)
     picture = await sheet.convert_to_blob(type: "image/png")

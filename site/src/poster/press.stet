@@ -28,6 +28,11 @@ fn Schedule.new(width: Extent, height: Extent) -> Schedule {
   Schedule { stampers: in_each_layer.ceil_div(rounds), rounds }
 }
 
+// How many textures of the poster's own size it takes. Dark paper's glow has one with mipmaps.
+pub fn textures_for(plan: Plan) -> Int {
+  if plan.paper == :dark { 4 } else { 2 }
+}
+
 // `report` hears how much is done, from 0 to 1.
 pub fn run(plan: Plan, report: fn(F64)) -> OffscreenCanvas {
   stamps = await stamp(plan, done => report(done * 0.95))
