@@ -4,6 +4,7 @@ import tasks
 import widgets/dialog
 import ../painting/layout
 import ../painting/lens
+import ../rules/draft { Draft }
 import ../rules/lasting
 import ../stage
 import ../studio
@@ -95,6 +96,20 @@ task give_up_without_gpu {
 // ## The dialog
 
 pub view PosterDialog() {
+  // Nothing in the dialog changes the network, starts a run, makes a step of Undo or moves the
+  // view.
+  claim never uses Draft.new
+  claim never uses Draft.restore
+  claim never uses Draft.put
+  claim never uses Draft.set_weight
+  claim never uses Draft.remove
+  claim never uses studio.checkpoint
+  claim never uses lens.reset
+  claim never uses lens.return_to
+  claim never uses lens.show_all
+  claim never uses lens.zoom
+  claim never uses lens.pan
+
   if not @is_open { return }
 
   <dialog.AlertDialog class="poster" role="dialog" aria-label="Make a poster" on.close={close()}>
