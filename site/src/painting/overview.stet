@@ -10,7 +10,9 @@ import ./layout { Layout }
 // A box round the lasting painting, and round every frame if they're shown. The knobs are on the
 // frames' edges.
 pub fn subject(painting: Bounds?, network: Network, shows_frames: Bool) -> Bounds? {
-  claim if painting is some(box) { result is some(all) and all.has(box.low) and all.has(box.high) }
+  claim if painting is some(box) {
+    result is some(all) and all.has(box.low) and all.has(box.high)
+  }
 
   var spots = List<Spot>()
   if painting is some(box) { spots.extend([box.low, box.high]) }

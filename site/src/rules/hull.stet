@@ -118,6 +118,8 @@ proof fn triangles_surround(a: Spot, b: Spot, c: Spot, spot: Spot, way: Way) {
   (p, q, r) = (turn(b, c, spot), turn(c, a, spot), turn(a, b, spot))
   (u, v, w) =
     (way.along(spot) - way.along(a), way.along(spot) - way.along(b), way.along(spot) - way.along(c))
+
+  // The weights make up the whole triangle, and they balance at the spot.
   prove p + q + r == turn(a, b, c)
   prove p * u + q * v + r * w == 0
   some_term_is_not_positive(p, q, r, u, v, w)

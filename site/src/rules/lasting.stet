@@ -247,9 +247,6 @@ proof fn cells_hold(at: Position, low: Spot, corners: [Spot], way: Way) {
     and low.y * unit <= at.y <= (low.y + 1) * unit
   require hull.reaches(corners, way, way.along(low) + max(way.x, 0) + max(way.y, 0))
   claim is_held(at, corners, way)
-
-  prove way.x * at.x <= (way.x * low.x + max(way.x, 0)) * unit
-  prove way.y * at.y <= (way.y * low.y + max(way.y, 0)) * unit
 }
 
 proof fn order_is_kept(frame: Frame, at: Position, corner: Spot, next: Spot, way: Way) {
@@ -259,6 +256,8 @@ proof fn order_is_kept(frame: Frame, at: Position, corner: Spot, next: Spot, way
 
   (before, after, image) = (way_before(frame, way), moved(frame, at), moved(frame, exactly(corner)))
   shift = (way.x * frame.center.x + way.y * frame.center.y) * steps_per_unit
+
+  // Along `way`, each lands at its own distance along `before`, plus the same shift.
   prove way.x * after.x + way.y * after.y == shift * at.parts + before.x * at.x + before.y * at.y
   prove way.x * image.x + way.y * image.y == shift + before.along(corner)
   prove (shift + before.along(corner)) * at.parts <= way.along(next) * unit * at.parts

@@ -151,7 +151,6 @@ pub proof fn traffic_never_ends(drawn: Links, from: StationId, to: StationId) {
   require drawn.joins(from, to) and not is_transient(drawn, from)
   claim not drawn.is_dead_end(to)
 
-  leads_by(drawn, from, from, Route { hops: 0 })
   routes_extend(drawn, from, from, to)
   prove every route: Route {
     if drawn.is_dead_end(to) { not leads_in(drawn, to, from, route.hops) }
