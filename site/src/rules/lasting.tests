@@ -98,3 +98,21 @@ test "the box is still tight when eight stations barely shrink" {
   parts = patterns.ring(8, Affine.square(vec2(0, -2), 0.96), 0)
   expect is_near(edges_of(assemble(parts, (_, _) => 1)), [-50, -50, 50, 50], within: 1)
 }
+
+// Hulls with no area, and frames that flip or turn by quarters, are where a search could go round
+// for ever.
+test "frames that are flat, or at their limits, still get a box" (seed: u32) {
+  set_time_limit(5m)
+  var dice = random.new(seed)
+  lengths: [F32; _] = [0, 0, 0, 0.0001, 0.5, -0.5, 0.96, -0.96]
+  var parts = List<Part>()
+  while parts.size < 3 {
+    sides = List.filled_by(3, _ => vec2(lengths[dice.below(8)], lengths[dice.below(8)]))
+    shape = Affine { center: sides[0] * 2, across: sides[1], down: sides[2] }
+    if shape.to_frame() is not none { parts.push((shape, 0)) }
+  }
+
+  network = assemble(parts, (from, to) => if (seed >> (3 * from + to)) & 1 == 0 { 1 } else { 0 })
+  expect (bounds(network) is none) == (Outlook.of(network) == :nothing)
+  if bounds(network) is not none { expect edges_of(network).all(edge => edge.abs() < 72) }
+}
