@@ -95,7 +95,9 @@ fn add_layer(mean: Texture, layer: Texture) {
 // behind much.
 fn let_page_go_on(drawn: Texture) {
   _ = await gpu.Buffer.filled_by(1, _ => drawn.load(0, 0).a).count(count => count > 0).read()
-  await sleep(1ms)
+
+  // A hidden tab has no frames to make way for, and its timers are slowed.
+  if Window.is_visible() { await sleep(1ms) }
 }
 
 // The page's meter only samples its pixels. This reads them all, or it could miss a thin line.
