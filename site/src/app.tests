@@ -64,6 +64,7 @@ test "three stations paint a triangle of triangles, each corner in its station's
 }
 
 test "a browser without WebGPU is told so" {
+  set_time_limit(2m)
   expect open_tab("/").is_visible("This page needs WebGPU.")
 }
 

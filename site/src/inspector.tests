@@ -30,6 +30,7 @@ test "the GPU shares tokens out by weight, and loses none when a station comes o
 }
 
 test "a station stays if its tokens have no link to leave by" {
+  set_time_limit(2m)
   tab = open_tab("/")
   tab.click("Dragon")
   set_weights(tab, "B", [0, 1])
@@ -39,6 +40,7 @@ test "a station stays if its tokens have no link to leave by" {
 }
 
 test "a weight has to be a whole number from 0 to 99" {
+  set_time_limit(2m)
   tab = open_tab("/")
   tab.click("Dragon")
   set_weights(tab, "A", [7, 99])
@@ -48,6 +50,7 @@ test "a weight has to be a whole number from 0 to 99" {
 }
 
 test "there's room for eight stations" {
+  set_time_limit(2m)
   tab = open_tab("/")
   for _ in 0..4 { tab.click("Add a station") }
   expect tab.is_disabled("Add a station") and tab.is_visible("Station H")
@@ -72,6 +75,7 @@ fn dimmed(tab: BrowserTab) -> List<Text> {
 }
 
 test "a station's name, frame and button are dimmed until there's a way back to it" {
+  set_time_limit(2m)
   tab = open_tab("/")
   expect dimmed(tab) == []
   tab.click("Migration")

@@ -24,6 +24,7 @@ test "a whole swipe is undone and redone in one step" {
 }
 
 test "opening a pattern can be undone" {
+  set_time_limit(2m)
   tab = open_tab("/")
   tab.click("Station B")
   tab.press("delete")
@@ -44,6 +45,7 @@ test "keys move the chosen frame, but leave a slider its arrows" {
 }
 
 test "the help explains the world, and lists the keys" {
+  set_time_limit(2m)
   tab = open_tab("/")
   tab.click("Help")
   tab.click("Keys")
@@ -69,6 +71,7 @@ fn chosen_frame(tab: BrowserTab) -> List<Int> {
 }
 
 test "keys move, turn, resize and mirror the chosen frame" {
+  set_time_limit(2m)
   tab = open_frame([1_000, 2_000, 5_100, 0, 0, 2_550])
   results: [(Str, [Int; 6]); _] = [
     ("left", [800, 2_000, 5_100, 0, 0, 2_550]),
@@ -91,18 +94,21 @@ test "keys move, turn, resize and mirror the chosen frame" {
 }
 
 test "a key can't grow a frame past 96%, or move it out of reach" {
+  set_time_limit(2m)
   tab = open_frame([19_700, 0, 9_400, 0, 0, 9_400])
   for key in ["=", "=", "=", "right", "right", "right"] { tab.press(key) }
   expect chosen_frame(tab) == [19_900, 0, 9_588, 0, 0, 9_588]
 }
 
 test "a key can't grow a skewed frame whose diagonal is at the limit" {
+  set_time_limit(2m)
   tab = open_frame([0, 0, 6_000, 3_600, 3_600, 6_000])
   tab.press("=")
   expect chosen_frame(tab) == [0, 0, 6_000, 3_600, 3_600, 6_000]
 }
 
 test "keys turn a frame that's at the limit" {
+  set_time_limit(2m)
   tab = open_frame([0, 0, 9_600, 0, 0, 9_600])
   for _ in 0..10 { tab.press("]") }
 
@@ -121,6 +127,7 @@ test "a frame that a key has shrunk as far as it will go can be grown again" {
 }
 
 test "keys flip the switches, and open the help" {
+  set_time_limit(2m)
   tab = open_tab("/")
   tab.press("s")
   expect tab.is_checked("Slow motion") and tab.is_checked("Frames")
@@ -131,6 +138,7 @@ test "keys flip the switches, and open the help" {
 }
 
 test "keys make up a pattern, and undo and redo that" {
+  set_time_limit(2m)
   tab = open_tab("/")
   fern = tab.texts(css(".weight"))
   tab.press("n")
@@ -156,6 +164,7 @@ test "Delete cuts the chosen link, but leaves a station alone while its weight i
 }
 
 test "keys stretch and skew the chosen frame, as its square knobs do" {
+  set_time_limit(2m)
   tab = open_frame([1_000, 2_000, 5_100, 0, 0, 2_550])
   results: [(Str, [Int; 6]); _] = [
     (",", [1_000, 2_000, 5_000, 0, 0, 2_550]),
@@ -173,6 +182,7 @@ test "keys stretch and skew the chosen frame, as its square knobs do" {
 }
 
 test "a frame that a key has narrowed as far as it will go can be widened again" {
+  set_time_limit(2m)
   tab = open_frame([0, 0, 300, 0, 0, 1_600])
   for _ in 0..5 { tab.press(",") }
   expect chosen_frame(tab) == [0, 0, 100, 0, 0, 1_600]

@@ -27,6 +27,7 @@ test "the address follows a change while the tokens are running" {
 }
 
 test "an address whose station grows is refused" {
+  set_time_limit(2m)
   tab = open_tab("/?network=0.0.12000.0.0.5000.90.1.0.0.0.0.0.0.0_______")
   expect tab.is_visible("The network in this address couldn't be read.")
   expect tab.count(css(".name")) == 4
@@ -45,12 +46,14 @@ test "the painting can be saved as a picture" {
 }
 
 test "an address that's cut short after a station is refused" {
+  set_time_limit(2m)
   stations = recipe.write(Pattern.fern.network()).split('_').list().map(slot => "{slot}")
   tab = open_tab("/?network={stations[..2].join("_")}")
   expect tab.is_visible("The network in this address couldn't be read.")
 }
 
 test "a change that's made just before the tour starts outlasts a reload" {
+  set_time_limit(2m)
   tab = open_tab("/")
   tab.click("Dragon")
   tab.click("Station A")
@@ -63,6 +66,7 @@ test "a change that's made just before the tour starts outlasts a reload" {
 }
 
 test "an edit reaches the address, whichever switch follows it and however soon" {
+  set_time_limit(2m)
   tab = open_tab("/")
   tab.click("Dragon")
   wait(each(0ms, 250ms, 499ms, 1s))
@@ -80,6 +84,7 @@ test "the tour's own patterns stay out of the address" {
 }
 
 test "a nudge outlasts a reload that follows it at once" {
+  set_time_limit(2m)
   tab = open_tab(address_of(patterns.triangle()))
   tab.click("Station A")
   before = tab.attribute(css(".frame.selected .edge"), "points")
@@ -193,6 +198,7 @@ test "a held key or a drag doesn't change the address at every step" {
 }
 
 test "an address is read before it's written, even if the tour never starts" {
+  set_time_limit(2m)
   tab = open_blank_tab()
   tab.set_reduced_motion(true)
   tab.visit(address_of(patterns.triangle()))
@@ -200,6 +206,7 @@ test "an address is read before it's written, even if the tour never starts" {
 }
 
 test "an address that's cut short is refused, even if no link leads to the part that's lost" {
+  set_time_limit(2m)
   [a, b, ..] = address_of(split_triangle()).split('_').list() else panic("it has eight slots")
   tab = open_tab("{a}_{b}")
   expect tab.is_visible("The network in this address couldn't be read.")

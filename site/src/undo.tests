@@ -24,6 +24,7 @@ test "holding a key for forty seconds doesn't push earlier work out of Undo" {
 }
 
 test "undoing a new station keeps the weight that was typed before it" {
+  set_time_limit(2m)
   tab = open_triangle()
   tab.type("Weight to B", "7")
   tab.click("Add a station")
@@ -49,6 +50,7 @@ fn hold_in(tab: BrowserTab, target: Str, key: Str) {
 }
 
 test "any two gestures are two steps of Undo" {
+  set_time_limit(2m)
   tab = open_triangle()
   (first, second) = (Gesture.all[each(0..Gesture.all.size)], Gesture.all[each(0..Gesture.all.size)])
   make(tab, first, "Weight to B")

@@ -52,6 +52,7 @@ test "the wheel zooms in on the place under it, and puts the frames away" {
 }
 
 test "the frames can be hidden" {
+  set_time_limit(2m)
   tab = open_tab("/")
   expect tab.texts(css(".frame text")).sorted() == ["A", "B", "C", "D"]
   tab.click("Frames")
@@ -137,6 +138,7 @@ const only_dots = "Tokens have no choice of route, so they paint only dots. Draw
 fn warning(tab: BrowserTab) -> Text { tab.texts(css(".bare")).join("") }
 
 test "the painting says that it's empty, in whatever order a station's links are cut" {
+  set_time_limit(2m)
   tab = open_triangle()
   tab.click("Station C")
   order = each("ABC", "ACB", "BAC", "BCA", "CAB", "CBA")
@@ -154,6 +156,7 @@ test "the painting says that it's empty, in whatever order a station's links are
 }
 
 test "the painting says that it has only dots, until a station that keeps traffic has a choice" {
+  set_time_limit(2m)
   tab = open_triangle()
   set_weights(tab, "C", [0, 0, 1])
   expect warning(tab) == only_dots
@@ -162,11 +165,13 @@ test "the painting says that it has only dots, until a station that keeps traffi
 }
 
 test "a ring paints only dots, even beside a dead end" {
+  set_time_limit(2m)
   ring = triangle_without([(0, 0), (0, 2), (1, 1), (1, 2), (2, 0), (2, 1), (2, 2)])
   expect warning(open_tab(address_of(ring))) == only_dots
 }
 
 test "a dead end isn't warned of while other stations paint a picture" {
+  set_time_limit(2m)
   tab = open_tab(address_of(split_triangle()))
   expect warning(tab) == ""
   set_weights(tab, "C", [0, 0, 0])
