@@ -1,6 +1,7 @@
 // All that a person can change: the stations, and the links between them.
 import ./frame { Frame }
 import ./links { Link, Links, StationId, Weight, most_stations }
+import ./splitting
 import ./trip { Trip }
 
 // An angle on the color wheel, in degrees.
@@ -72,6 +73,26 @@ pub fn Network.set_weight(edit self, link: Link, weight: Weight) {
   }
 
   if @has(link.from) and @has(link.to) { @links.exits[link.from][link.to] = weight }
+}
+
+// Adds a twin of a station, which has the same links out and half of each link in. Returns none if
+// there's no such station, or no room.
+pub fn Network.duplicate(edit self, original: StationId) -> StationId? {
+  station = try @slots[original]
+  twin = try @free_slot()
+  @slots[twin] = station
+  @links = with_twin(@links, original, twin)
+  twin
+}
+
+fn with_twin(drawn: Links, original: StationId, twin: StationId) -> Links {
+  var shared = drawn
+  for from in 0..most_stations {
+    shared.exits[from] = splitting.split(drawn.exits[from], original, twin)
+  }
+
+  shared.exits[twin] = shared.exits[original]
+  shared
 }
 
 // A station can only be removed if its tokens have a link to leave by.

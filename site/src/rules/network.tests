@@ -33,3 +33,22 @@ test "removing a station cuts its links, and frees its slot" {
   expect network.links.drawn() == [Link { from: 2, to: 0 }]
   expect network.free_slot() == 1
 }
+
+test "a twin takes the first free slot, and a loop becomes a loop at each and a link each way" {
+  var network = unlinked(3)
+  for (from, to, weight) in [(0, 1, 1), (1, 2, 6), (2, 1, 3), (2, 2, 4)] {
+    network.set_weight(Link { from, to }, weight)
+  }
+
+  expect network.remove(0) is not none
+  expect network.duplicate(2) == 0
+  expect network.slots[0] == network.slots[2]
+  expect network.links.exits[..3].map(exits => (exits[0], exits[1], exits[2]))
+    == [(2, 3, 2), (3, 0, 3), (2, 3, 2)]
+}
+
+test "there's no twin of an empty slot, or of one station in eight" {
+  (count, original) = each((2, 5), (8, 0))
+  var network = unlinked(count)
+  expect network.duplicate(original) is none and network == unlinked(count)
+}
