@@ -45,9 +45,14 @@ input[type="range"] { width: 14rem; }
 .weights { flex-basis: 100%; flex-wrap: wrap; gap: 0.25rem 0.4rem; }
 .weights label { gap: 0.2rem; line-height: 1; }
 .weights input { width: 2.75rem; min-height: 0; height: 1.75rem; padding: 0 0 0 0.3rem; }
-.hue input { width: 9rem; }
+.actions { display: flex; gap: 0.375rem; }
+
+/* The slider gives way, so that the buttons stay in its row. */
+.hue { flex: 1 1 8rem; max-width: max-content; min-width: 0; }
+.hue input { width: 9rem; min-width: 0; }
 .hue::after {
   content: "";
+  flex: none;
   width: 1rem;
   height: 1rem;
   border-radius: 0.25rem;

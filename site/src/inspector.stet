@@ -121,7 +121,16 @@ view StationControls(id: StationId, station: Station) {
       on.input={studio.set_station(id, Station { ..station, hue: value })}
     />
   </label>
-  <button class="small" on.click={studio.remove_station(id)}>
-    <Icon name={icons.trash_2}/>"Remove"
-  </button>
+  <div class="actions">
+    <button
+      class="small"
+      disabled={studio.network.free_slot() is none}
+      on.click={studio.duplicate_station(id)}
+    >
+      <Icon name={icons.copy_plus}/>"Duplicate"
+    </button>
+    <button class="small" on.click={studio.remove_station(id)}>
+      <Icon name={icons.trash_2}/>"Remove"
+    </button>
+  </div>
 }

@@ -8,6 +8,7 @@ import ./rules/draft { Draft }
 import ./rules/frame { Frame }
 import ./rules/links { Link, StationId, Weight }
 import ./rules/network { Network, Station }
+import ./rules/splitting
 import ./surprise
 import ./words
 
@@ -74,6 +75,20 @@ pub fn add_station() {
   id = @network.free_slot() else return
   assembly.add_newcomer(edit @draft, id)
   @selection = :station(id)
+}
+
+pub fn duplicate_station(original: StationId) {
+  before = @network.links
+  twin = @draft.duplicate(original) else return
+  @selection = :station(twin)
+  is_rounded = @network.ids().any(from => {
+    from != twin
+      and not splitting.is_exact(before.exits[from], @network.links.exits[from], original, twin)
+  })
+
+  if is_rounded {
+    toasts.show("Weights only go up to 99, so some had to be rounded.")
+  }
 }
 
 pub fn remove_station(id: StationId) {

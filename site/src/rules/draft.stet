@@ -82,6 +82,13 @@ pub fn Draft.set_weight(edit self, link: Link, weight: Weight) {
   @network.set_weight(link, weight)
 }
 
+// The twin starts with no tokens, and gets its share along the links.
+pub fn Draft.duplicate(edit self, original: StationId) -> StationId? {
+  claim @start == old @start and @orders == old @orders
+
+  @network.duplicate(original)
+}
+
 // Returns false if the station has to stay.
 pub fn Draft.remove(edit self, id: StationId) -> Bool {
   claim result == old @network.can_remove(id)

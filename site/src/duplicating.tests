@@ -1,0 +1,152 @@
+// Duplicating a station, on the page.
+import test_tabs { BrowserTab, becomes_true, css, open_tab, wait }
+import ./browsing {
+  address_of, brightness, look_after, open_with_gpu, paint_at, triangle_without, visit_with_gpu,
+}
+import ./patterns { Pattern }
+import ./recipe
+import ./rules/network { Network }
+
+with test_tabs
+
+// The triangle's frames, with these weights from A, B and C.
+fn triangle_with(a: Str, b: Str, c: Str) -> Text {
+  "/?network=0.-4330.5000.0.0.5000.85.{a}.0.0.0.0.0_5000.4330.5000.0.0.5000.355.{b}.0.0.0.0.0"
+    + "_-5000.4330.5000.0.0.5000.225.{c}.0.0.0.0.0_____"
+}
+
+fn ring() -> Text { triangle_with("2.6.0", "0.0.4", "8.2.0") }
+
+fn duplicate(tab: BrowserTab, station: Str) {
+  tab.click("Station {station}")
+  tab.click("Duplicate")
+}
+
+fn chosen(tab: BrowserTab) -> List<Text> { tab.texts(css(".station[aria-pressed=true] b")) }
+
+// Chooses a station, and reads its fields.
+fn weights(tab: BrowserTab, from: Str) -> Text {
+  tab.click("Station {from}")
+  tab.texts(css(".station b")).map(to => tab.value("Weight to {to}")).join(" ")
+}
+
+fn network_in(tab: BrowserTab) -> Network {
+  text = tab.address().cut('=').1 else panic("the address has no network")
+  recipe.parse(text.cut('&').0) else panic("the address is damaged")
+}
+
+fn counts(tab: BrowserTab) -> List<Int> {
+  tab.texts(css(".count")).map(text => text.replace(",", "").to_int() else panic("{text}"))
+}
+
+fn holds_about(tab: BrowserTab, expected: [Int]) -> Bool {
+  found = counts(tab)
+  found.size == expected.size
+    and found.sum() == 100_000
+    and List.filled_by(found.size, k => (found[k] - expected[k]).abs()).all(error => error <= 1_000)
+}
+
+const rounded = "Weights only go up to 99, so some had to be rounded."
+
+test "a copy of the fern's A takes half of its tokens, and the fern looks as before" {
+  set_time_limit(20m)
+  tab = open_with_gpu()
+  duplicate(tab, "A")
+  expect chosen(tab) == ["E"]
+  expect network_in(tab).slots[4] == patterns.fern().slots[0]
+  for from in ["A", "B", "C", "D", "E"] { expect weights(tab, from) == "20 5 1 5 20" }
+  look_after(tab, 2s)
+  expect holds_about(tab, [39_200, 9_800, 2_000, 9_800, 39_200])
+
+  (left, right) = (paint_at(tab, -0.3, 0.42), paint_at(tab, 0.36, 0.55))
+  expect left.b > 100 and left.b > left.r + 40
+  expect right.r > 100 and right.r > right.b + 40
+  expect brightness(paint_at(tab, -0.6, -0.6)) < 30
+}
+
+test "each link in is split, the links out are copied, and the view stays" {
+  set_time_limit(5m)
+  tab = visit_with_gpu(ring())
+  tab.click("Zoom out")
+  sight = tab.address().cut('&').1 else panic("the view isn't the usual one")
+  duplicate(tab, "B")
+  expect tab.address().ends_with("&{sight}")
+  expect ["A", "B", "C", "D"].map(from => weights(tab, from))
+    == ["2 3 0 3", "0 0 4 0", "8 1 0 1", "0 0 4 0"]
+  wait(3s)
+  expect holds_about(tab, [34_800, 16_300, 32_600, 16_300])
+}
+
+test "the copy takes the first free letter" {
+  set_time_limit(2m)
+  tab = open_tab(ring())
+  tab.click("Station A")
+  tab.click("Remove")
+  duplicate(tab, "C")
+  expect chosen(tab) == ["A"]
+  expect ["A", "B", "C"].map(from => weights(tab, from)) == ["0 2 0", "2 0 2", "0 2 0"]
+}
+
+test "the copy of a drained station is dimmed, and no new run fills either" {
+  set_time_limit(5m)
+  tab = visit_with_gpu(triangle_with("2.2.0", "0.2.2", "0.2.2"))
+  expect becomes_true(30s, () => counts(tab)[0] == 0 and counts(tab).sum() == 100_000)
+
+  // In slow motion, tokens that were dealt afresh would take many seconds to drain.
+  tab.click("Slow motion")
+  duplicate(tab, "A")
+  expect weights(tab, "A") == "1 2 0 1" and weights(tab, "D") == "1 2 0 1"
+  expect tab.texts(css(".station.dimmed b")) == ["A", "D"]
+  expect tab.is_visible("Traffic will leave A and D for good.")
+  for _ in 0..4 {
+    wait(1s)
+    expect counts(tab)[0] == 0 and counts(tab)[3] == 0 and counts(tab).sum() == 100_000
+  }
+}
+
+test "tokens that wait at a dead end stay there, since no link leads to the copy from it" {
+  set_time_limit(5m)
+  tab = visit_with_gpu(address_of(triangle_without([(2, 0), (2, 1), (2, 2)])))
+  expect becomes_true(30s, () => counts(tab)[2] == 100_000)
+  duplicate(tab, "C")
+  wait(2s)
+  expect counts(tab) == [0, 0, 100_000, 0]
+  expect tab.texts(css(".station.dimmed b")) == ["A", "B"]
+}
+
+test "the page says so if weights are rounded, and only then" {
+  set_time_limit(2m)
+  tab = open_tab(address_of(patterns.triangle()))
+  duplicate(tab, "A")
+  expect weights(tab, "B") == "1 2 2 1" and not tab.is_visible(rounded)
+  tab.click("Migration")
+  duplicate(tab, "A")
+  expect weights(tab, "C") == "49 98 98 1 0 49" and tab.is_visible(rounded)
+}
+
+test "duplicating is a step of Undo by itself, whether it's clicked or pressed with a key" {
+  set_time_limit(2m)
+  tab = open_tab(address_of(patterns.fern()))
+  tab.click("Station A")
+  tab.type("Weight to B", "7")
+  if each(false, true) { tab.click("Duplicate") } else { tab.press_in("Duplicate", "enter") }
+  duplicated = network_in(tab)
+
+  // The keys go on working, though the button that had the focus has been drawn afresh.
+  tab.press("m")
+  expect network_in(tab).slots[4] != duplicated.slots[4]
+  tab.click("Undo")
+  expect network_in(tab) == duplicated
+  tab.click("Undo")
+  expect weights(tab, "A") == "40 7 1 5"
+}
+
+test "Duplicate is off while there are eight stations" {
+  set_time_limit(2m)
+  tab = open_tab(address_of(patterns.fern()))
+  for _ in 0..4 { tab.click("Add a station") }
+  expect tab.is_disabled("Duplicate")
+  tab.click("Remove")
+  tab.click("Station B")
+  expect not tab.is_disabled("Duplicate")
+}
