@@ -150,3 +150,22 @@ test "Duplicate is off while there are eight stations" {
   tab.click("Station B")
   expect not tab.is_disabled("Duplicate")
 }
+
+test "the letters of a station and its copy can both be read" {
+  set_time_limit(10m)
+  (width, height) = each((1280, 760), (900, 600), (390, 760))
+  tab = open_tab(address_of(patterns.fern()))
+  tab.resize(width, height)
+  for original in ["A", "B", "C", "D"] {
+    duplicate(tab, original)
+    circles = tab.bounding_boxes(css(".letter circle"))
+    others = browsing.covers(tab) + tab.bounding_boxes(css(".knob"))
+    expect circles.size == 5
+    for k, letter in tab.bounding_boxes(css(".letter text")) {
+      expect browsing.is_inside(letter, tab.bounding_box(css("#painting")))
+      expect not (others + circles[..k] + circles[k + 1..]).any(other => other.overlaps(letter))
+    }
+
+    tab.click("Undo")
+  }
+}

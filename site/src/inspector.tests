@@ -69,7 +69,8 @@ test "a link that's clicked can be weighted and cut" {
 // The chart's names, the frames and the panel's buttons have to agree on which are dimmed.
 fn dimmed(tab: BrowserTab) -> List<Text> {
   names = tab.texts(css(".name.dimmed"))
-  expect tab.texts(css(".frame.dimmed text")).sorted() == names
+  expect tab.texts(css(".letter.dimmed text")).sorted() == names
+  expect tab.count(css(".frame.dimmed")) == names.size
   expect tab.texts(css(".station.dimmed b")) == names
   names
 }

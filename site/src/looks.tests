@@ -64,7 +64,7 @@ test "the frames of stations that will be left are gray and dashed" {
   browser_only()
   tab = photograph(migration(), "frames")
   for letter in ["A", "B", "C"] {
-    ink = ink_of(tab, "frames", css(".frame text", text: letter))
+    ink = ink_of(tab, "frames", css(".letter text", text: letter))
     expect 50 < brightness(ink) < 140 and colorfulness(ink) < 30
   }
 
@@ -77,7 +77,7 @@ test "the letters on the other frames are bright, though neither is chosen" {
   browser_only()
   tab = photograph(migration(), "letters")
   for letter in ["D", "E"] {
-    ink = ink_of(tab, "letters", css(".frame text", text: letter))
+    ink = ink_of(tab, "letters", css(".letter text", text: letter))
     expect brightness(ink) > 220 and colorfulness(ink) > 60
   }
 }
@@ -88,6 +88,20 @@ test "a frame that isn't dimmed has an unbroken edge in its own color" {
   network.set_weight(Link { from: 4, to: 0 }, 1)
   edge = edge_of_a(photograph(address_of(network), "edge"), "edge")
   expect edge.all(ink => 80 < brightness(ink) < 190 and colorfulness(ink) > 30)
+}
+
+test "a twin's edge doesn't strike out the letter of the frame under it" {
+  browser_only()
+  var network = Pattern.fern.network()
+  _ = network.duplicate(0)
+  tab = photograph(address_of(network), "twins")
+
+  // Their edge runs down through both rings, and there's a gap between each ring and its letter.
+  for ring in tab.bounding_boxes(css(".letter circle"))[..2] {
+    gap = BoundingBox { x: ring.x + ring.width / 2 - 3, y: ring.y + 3, width: 6, height: 2 }
+    expect pixels_in("twins", gap).all(color => brightness(color) < 40)
+    expect pixels_in("twins", BoundingBox { ..gap, y: ring.y - 4 }).any(color => brightness(color) > 80)
+  }
 }
 
 // Whether there's a green line along the bottom of this part of the panel.

@@ -1,5 +1,6 @@
-.frame { --line: 0.35px; color: oklch(0.8 0.13 var(--hue)); cursor: move; }
-.frame.dimmed { color: #6b7482; }
+.frame, .letter { --line: 0.35px; color: oklch(0.8 0.13 var(--hue)); }
+.frame { cursor: move; }
+.frame.dimmed, .letter.dimmed { color: #6b7482; }
 .frame.dimmed .edge { stroke-dasharray: 1.5 1.5; }
 
 /* Clear strokes make thin frames and small knobs easy to pick up. */
@@ -24,11 +25,14 @@
 svg:hover .edge { opacity: 0.75; }
 svg .frame:hover .edge, svg .selected .edge { stroke-width: calc(var(--line) * 1.6); opacity: 1; }
 
-circle { fill: #080c12; stroke: currentColor; stroke-width: var(--line); }
+/* A press goes through a letter, to its handle or to whichever frame is over that. */
+.letter { pointer-events: none; }
+.handle { fill: transparent; }
+.letter circle { fill: #080c12; stroke: currentColor; stroke-width: var(--line); }
 text { font: italic 600 6.5px Georgia, serif; fill: currentColor; }
 @media (max-width: 700px) {
-  .frame { --line: 0.6px; }
-  .letter > * { scale: 1.35; }
+  .frame, .letter { --line: 0.6px; }
+  .letter > *, .handle { scale: 1.35; }
 }
 
 /* The captions go one under the other, so neither hides the other however they wrap. */

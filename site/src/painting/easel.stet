@@ -130,6 +130,9 @@ view Frames() {
 
   for k, id in ids key id { <Outline id={id} letter_at={letter_places[k]}/> }
 
+  // The letters are over all the edges, or a twin's edge would strike them out.
+  for k, id in ids key id { <Letter id={id} at={letter_places[k]}/> }
+
   if studio.selection is :station(id) { <Knobs id={id}/> }
 }
 
@@ -150,10 +153,21 @@ view Outline(id: StationId, letter_at: Vec2) {
   >
     <polygon class="margin" points={points}/>
     <polygon class="edge" points={points}/>
-    <g class="letter" transform="translate({letter_at.x} {letter_at.y})">
-      <circle r="4.6"/>
-      <text>{words.name(id)}</text>
-    </g>
+    <g transform="translate({letter_at.x} {letter_at.y})"><circle class="handle" r="4.6"/></g>
+  </g>
+}
+
+view Letter(id: StationId, at: Vec2) {
+  station = studio.network.slots[id] else return
+
+  <g
+    class="letter"
+    class.dimmed={reach.is_transient(studio.network.links, id)}
+    style.--hue={station.hue}
+    transform="translate({at.x} {at.y})"
+  >
+    <circle r="4.6"/>
+    <text>{words.name(id)}</text>
   </g>
 }
 

@@ -54,7 +54,7 @@ test "the wheel zooms in on the place under it, and puts the frames away" {
 test "the frames can be hidden" {
   set_time_limit(2m)
   tab = open_tab("/")
-  expect tab.texts(css(".frame text")).sorted() == ["A", "B", "C", "D"]
+  expect tab.texts(css(".letter text")).sorted() == ["A", "B", "C", "D"]
   tab.click("Frames")
   expect tab.count(css(".frame")) == 0
 }
@@ -189,7 +189,7 @@ test "each frame's letter is in sight, and large enough to read" {
     painting = tab.bounding_box(css("#painting"))
     covers =
       tab.bounding_boxes(css(".story, .switches, [aria-label^=Zoom], [aria-label='Show all']"))
-    for letter in tab.bounding_boxes(css(".frame text")) {
+    for letter in tab.bounding_boxes(css(".letter text")) {
       expect is_inside(letter, painting) and letter.height >= 13
       expect not covers.any(cover => cover.overlaps(letter))
     }
