@@ -1,11 +1,15 @@
 // Duplicating a station, on the page.
+import shading { Vec2, vec2 }
 import test_tabs { BrowserTab, becomes_true, css, open_tab, wait }
+import ./affine { Affine }
 import ./browsing {
-  address_of, brightness, look_after, open_with_gpu, paint_at, triangle_without, visit_with_gpu,
+  address_of, brightness, look_after, open_with_gpu, paint_at, stroke, triangle_without,
+  visit_with_gpu,
 }
 import ./patterns { Pattern }
 import ./recipe
 import ./rules/network { Network }
+import ./words
 
 with test_tabs
 
@@ -168,4 +172,62 @@ test "the letters of a station and its copy can both be read" {
 
     tab.click("Undo")
   }
+}
+
+// Drags to the right from a place in the painting, and returns the stations that it changed.
+fn moved_by_drag(tab: BrowserTab, from: Vec2) -> List<Text> {
+  before = network_in(tab)
+  stroke(tab, "#easel", [from, from + vec2(10, 0), from + vec2(20, 0)])
+  after = network_in(tab)
+  after.ids().filter(id => after.slots[id] != before.slots[id]).map(words.name)
+}
+
+test "a drag moves just the copy, and Undo, Redo and a reload go a step at a time" {
+  set_time_limit(2m)
+  tab = open_tab(address_of(patterns.fern()))
+  duplicate(tab, "A")
+  duplicated = network_in(tab)
+  expect moved_by_drag(tab, vec2(0, -40)) == ["E"]
+  tab.click("Undo")
+  expect network_in(tab) == duplicated
+  tab.click("Undo")
+  expect network_in(tab) == patterns.fern()
+  tab.click("Redo")
+  tab.reload()
+  expect network_in(tab) == duplicated and weights(tab, "E") == "20 5 1 5 20"
+}
+
+test "a drag moves whichever of the two is chosen, even if one has been turned or mirrored" {
+  set_time_limit(5m)
+  tab = open_tab(ring())
+  tab.click("Station A")
+  tab.click("Remove")
+  duplicate(tab, "C")
+  if each(false, true) {
+    for key in ["]", "=", "m"] { tab.press(key) }
+  }
+
+  expect moved_by_drag(tab, vec2(-50, 40)) == ["A"]
+  tab.click("Undo")
+  tab.click("Station C")
+  expect moved_by_drag(tab, vec2(-50, 40)) == ["C"]
+}
+
+test "a drag goes on when its frame is brought to the top by being chosen" {
+  set_time_limit(2m)
+  tab = open_tab(address_of(patterns.fern()))
+  duplicate(tab, "A")
+  expect moved_by_drag(tab, vec2(0, -40)) == ["E"]
+
+  // Only A is at the far left now. It's dragged by 20, to where E is.
+  if each(false, true) {
+    expect moved_by_drag(tab, vec2(-75, -40)) == ["A"]
+  } else {
+    tab.finger_down(css("#easel"), -75, -40)
+    for x in [-65.0, -55.0] { tab.finger_move(css("#easel"), x, -40) }
+    tab.finger_up()
+  }
+
+  centers = [0, 4].map(id => Affine.of_station(network_in(tab), id).center)
+  expect (centers[0] - centers[1]).length() < 0.01 and chosen(tab) == ["A"]
 }

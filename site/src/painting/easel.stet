@@ -15,6 +15,7 @@ import ./grip { Grip }
 import ./layout
 import ./lens
 import ./letters
+import ./stacking
 
 // A frame is dragged from how it was at the `start`, when the pointer was at `from`.
 data Drag {
@@ -117,9 +118,10 @@ view Zoom(label: Str, children: view(), ...button) {
   <button class="icon" aria-label={label} data-tip={label} ...>children()</button>
 }
 
-// Small frames are drawn over large ones, so that each can be picked up.
+// The letters are placed in order of size alone, so that twins' don't swap as each is chosen.
 view Frames() {
-  ids = studio.network.ids().sorted_by(id => -Affine.of_station(studio.network, id).area())
+  ids = stacking.by_size(studio.network)
+  stacked = if studio.selection is :station(id) { stacking.with_chosen(studio.network, id) } else { ids }
   knobs: List<Vec2> = if studio.selection is :station(id) {
     knob_grips.map(grip => on_screen(id, grip.place()))
   } else {
@@ -128,7 +130,10 @@ view Frames() {
 
   letter_places = letters.places(ids.map(corners_of), knobs, layout.pane)
 
-  for k, id in ids key id { <Outline id={id} letter_at={letter_places[k]}/> }
+  for id in stacked key id {
+    k = ids.find(id) else panic("the same frames are stacked")
+    <Outline id={id} letter_at={letter_places[k]}/>
+  }
 
   // The letters are over all the edges, or a twin's edge would strike them out.
   for k, id in ids key id { <Letter id={id} at={letter_places[k]}/> }
