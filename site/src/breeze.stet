@@ -23,7 +23,11 @@ pub fn Breeze.sway(self, network: Network) -> Network {
   var swayed = network
   for id, slot in network.slots {
     station = slot else continue
-    gust = F32((@time * (0.7 + F64(id) * 0.17) + F64(id) * 2).sin()) * @strength
+
+    // Twins sway as one, or their part of the painting would be seen double.
+    first =
+      network.slots.find_where(other => other?.frame == station.frame) else panic("it's there")
+    gust = F32((@time * (0.7 + F64(first) * 0.17) + F64(first) * 2).sin()) * @strength
     frame = lean(Affine.from_frame(station.frame), gust).to_frame() else continue
     swayed.put(id, Station { ..station, frame })
   }

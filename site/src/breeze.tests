@@ -12,3 +12,12 @@ test "a breeze bends the fern, and leaves it exactly as it was" {
   breeze.advance(1, false)
   expect breeze.sway(fern) == fern
 }
+
+test "a station and its twin sway just as the station did" {
+  var breeze = Breeze(), network = patterns.fern()
+  breeze.advance(2, true)
+  var expected = breeze.sway(network)
+  original = each(0..4)
+  expect network.duplicate(original) == 4 and expected.duplicate(original) == 4
+  expect breeze.sway(network) == expected
+}
