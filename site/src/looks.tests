@@ -100,7 +100,8 @@ test "a twin's edge doesn't strike out the letter of the frame under it" {
   for ring in tab.bounding_boxes(css(".letter circle"))[..2] {
     gap = BoundingBox { x: ring.x + ring.width / 2 - 3, y: ring.y + 3, width: 6, height: 2 }
     expect pixels_in("twins", gap).all(color => brightness(color) < 40)
-    expect pixels_in("twins", BoundingBox { ..gap, y: ring.y - 4 }).any(color => brightness(color) > 80)
+    expect pixels_in("twins", BoundingBox { ..gap, y: ring.y - 4 })
+      .any(color => brightness(color) > 80)
   }
 }
 

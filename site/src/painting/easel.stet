@@ -121,7 +121,12 @@ view Zoom(label: Str, children: view(), ...button) {
 // The letters are placed in order of size alone, so that twins' don't swap as each is chosen.
 view Frames() {
   ids = stacking.by_size(studio.network)
-  stacked = if studio.selection is :station(id) { stacking.with_chosen(studio.network, id) } else { ids }
+  stacked = if studio.selection is :station(id) {
+    stacking.with_chosen(studio.network, id)
+  } else {
+    stacking.by_size(studio.network)
+  }
+
   knobs: List<Vec2> = if studio.selection is :station(id) {
     knob_grips.map(grip => on_screen(id, grip.place()))
   } else {
