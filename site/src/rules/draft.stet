@@ -1,7 +1,7 @@
 // The network that's being edited. The tokens only catch up with it once a frame, so it keeps the
 // orders that will bring them there, however many edits are made meanwhile.
 import ./links { Link, Links, StationId, Weight, most_stations }
-import ./network { Network, Station }
+import ./network { Network, Station, is_duplicate }
 
 // What a change asks of the tokens, besides following the new links.
 pub type Order =
@@ -85,6 +85,11 @@ pub fn Draft.set_weight(edit self, link: Link, weight: Weight) {
 // The twin starts with no tokens, and gets its share along the links.
 pub fn Draft.duplicate(edit self, original: StationId) -> StationId? {
   claim @start == old @start and @orders == old @orders
+  claim if result is some(twin) {
+    is_duplicate(old @network, @network, original, twin)
+  } else {
+    @network == old @network
+  }
 
   @network.duplicate(original)
 }

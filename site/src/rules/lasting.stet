@@ -169,16 +169,16 @@ fn take_in(edit corners: List<Spot>, spots: [Spot]) -> List<Spot> {
 // ## Why no token leaves the hulls
 
 // The stations that a token passes, in order.
-spec data Route { stops: [StationId] }
+pub spec data Route { stops: [StationId] }
 
-spec fn is_lasting(network: Network, route: Route) -> Bool {
+pub spec fn is_lasting(network: Network, route: Route) -> Bool {
   route.stops.size > 0
     and paints(network, route.stops[0])
     and every k in 1..route.stops.size { network.links.joins(route.stops[k - 1], route.stops[k]) }
 }
 
 // A position with no rounding, which is `x / parts` and `y / parts` steps from the middle.
-spec data Position { x: Int, y: Int, parts: Int }
+pub spec data Position { x: Int, y: Int, parts: Int }
 
 spec fn exactly(spot: Spot) -> Position { Position { x: spot.x, y: spot.y, parts: 1 } }
 
@@ -190,7 +190,7 @@ spec fn moved(frame: Frame, at: Position) -> Position {
   }
 }
 
-spec fn position_after(network: Network, starts: Starts, route: Route) -> Position {
+pub spec fn position_after(network: Network, starts: Starts, route: Route) -> Position {
   claim result.parts > 0
   decreases route.stops.size
 

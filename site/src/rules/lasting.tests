@@ -116,3 +116,16 @@ test "frames that are flat, or at their limits, still get a box" (seed: u32) {
   expect (bounds(network) is none) == (Outlook.of(network) == :nothing)
   if bounds(network) is not none { expect edges_of(network).all(edge => edge.abs() < 72) }
 }
+
+// The proofs in twins.stet are about routes, and this is about what Show all and a poster are
+// given.
+test "a twin leaves the box as it was" (seed: u32, original: u8) {
+  var network = any_network(seed, count: 3, size: 0.4)
+  before: List<F64>? = if bounds(network) is none { none } else { edges_of(network) }
+  expect network.duplicate(Int(original) % 3) == 3
+  if before is some(edges) {
+    expect is_near(edges_of(network), edges, within: 0.004)
+  } else {
+    expect bounds(network) is none
+  }
+}

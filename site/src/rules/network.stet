@@ -75,9 +75,44 @@ pub fn Network.set_weight(edit self, link: Link, weight: Weight) {
   if @has(link.from) and @has(link.to) { @links.exits[link.from][link.to] = weight }
 }
 
+// The station that `id` stands for: the original if it's the twin, and otherwise itself.
+pub spec fn source(id: StationId, original: StationId, twin: StationId) -> StationId {
+  if id == twin { original } else { id }
+}
+
+// Whether each station has the frame, color and routes of the one that it stands for.
+pub spec fn is_duplicate(
+  before: Network,
+  after: Network,
+  original: StationId,
+  twin: StationId,
+) -> Bool {
+  before.has(original) and not before.has(twin) and every from in 0..most_stations {
+    after.slots[from] == before.slots[source(from, original, twin)]
+      and every to in 0..most_stations {
+        after.links.joins(from, to)
+          == before.links.joins(source(from, original, twin), source(to, original, twin))
+      }
+  }
+}
+
 // Adds a twin of a station, which has the same links out and half of each link in. Returns none if
 // there's no such station, or no room.
 pub fn Network.duplicate(edit self, original: StationId) -> StationId? {
+  claim (result is none) == (not old @has(original) or every id: StationId { old @has(id) })
+  claim if result is some(twin) {
+    is_duplicate(old self, self, original, twin) and every id in 0..twin { old @has(id) }
+  } else {
+    identical(self, old self)
+  }
+
+  claim if result is some(twin) {
+    @links.exits[twin] == @links.exits[original] and every from in 0..most_stations {
+      from == twin
+        or @links.exits[from] == splitting.split((old @links).exits[from], original, twin)
+    }
+  }
+
   station = try @slots[original]
   twin = try @free_slot()
   @slots[twin] = station

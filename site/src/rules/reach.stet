@@ -2,7 +2,7 @@
 import ./links { Link, Links, StationId, most_stations }
 
 // Whether there's a route of exactly this many hops.
-spec fn leads_in(drawn: Links, from: StationId, to: StationId, hops: Int) -> Bool {
+pub spec fn leads_in(drawn: Links, from: StationId, to: StationId, hops: Int) -> Bool {
   if hops <= 0 { return from == to }
   any last in 0..most_stations {
     drawn.joins(last, to) and leads_in(drawn, from, last, hops - 1)
@@ -10,9 +10,9 @@ spec fn leads_in(drawn: Links, from: StationId, to: StationId, hops: Int) -> Boo
 }
 
 // A route may be of any length, and an Int inside a spec's record has no limit.
-spec data Route { hops: Int }
+pub spec data Route { hops: Int }
 
-spec fn leads(drawn: Links, from: StationId, to: StationId) -> Bool {
+pub spec fn leads(drawn: Links, from: StationId, to: StationId) -> Bool {
   any route: Route { route.hops >= 0 and leads_in(drawn, from, to, route.hops) }
 }
 
@@ -80,7 +80,7 @@ spec fn is_closed(drawn: Links, inside: StationSet) -> Bool {
   }
 }
 
-proof fn leads_by(drawn: Links, start: StationId, end: StationId, route: Route) {
+pub proof fn leads_by(drawn: Links, start: StationId, end: StationId, route: Route) {
   require route.hops >= 0 and leads_in(drawn, start, end, route.hops)
   claim leads(drawn, start, end)
 }

@@ -5,8 +5,30 @@ import ./links { Exits, StationId, Weight, heaviest, most_stations }
 // Weights that may be too heavy for a link.
 type Wanted = [Size; most_stations]
 
+// Whether the two together have the share of the traffic that the original had, and each other
+// link has its own. A share is a weight divided by the sum of its station's.
+pub spec fn keeps_shares(
+  before: Exits,
+  after: Exits,
+  original: StationId,
+  twin: StationId,
+) -> Bool {
+  every to in 0..most_stations {
+    weight = if to == original { after[original] + after[twin] } else { after[to] }
+    to == twin or weight * before.sum() == before[to] * after.sum()
+  }
+}
+
 pub fn split(exits: Exits, original: StationId, twin: StationId) -> Exits {
   require exits[twin] == 0 and twin != original
+
+  // The halves are equal, and no link is lost or gained.
+  claim result[twin] == result[original]
+  claim every to in 0..most_stations { to == twin or (result[to] > 0) == (exits[to] > 0) }
+
+  // The shares are exact, unless an odd weight is split beside one that's too heavy to double.
+  spec can_double = every to in 0..most_stations { to == original or 2 * exits[to] <= heaviest }
+  claim if exits[original] % 2 == 0 or can_double { keeps_shares(exits, result, original, twin) }
 
   if exits[original] % 2 != 0 { return nearest(in_halves(exits, original, twin)) }
   var halved = exits
@@ -34,13 +56,20 @@ fn in_halves(exits: Exits, original: StationId, twin: StationId) -> Wanted {
 // The largest isn't always the best: 122, 3, 3 is much nearer to 81, 2, 2 than to 99, 2, 2.
 fn nearest(wanted: Wanted) -> Exits {
   most = wanted.max() else panic("there are eight")
-  var best = scaled(wanted, min(most, heaviest), most)
-  for top in reverse 1..min(most, heaviest) {
+  if most <= heaviest { return as_weights(wanted) }
+  var best = scaled(wanted, heaviest, most)
+  for top in reverse 1..heaviest {
     tried = scaled(wanted, top, most)
     if astray(tried, wanted) * best.sum() < astray(best, wanted) * tried.sum() { best = tried }
   }
 
   best
+}
+
+fn as_weights(wanted: Wanted) -> Exits {
+  var exits: Exits = [0; most_stations]
+  for to in 0..most_stations { exits[to] = wanted[to] }
+  exits
 }
 
 // Scales the weights so that the `most` becomes `top`. However light a link is, it isn't lost.
