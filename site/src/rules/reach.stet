@@ -80,7 +80,7 @@ spec fn is_closed(drawn: Links, inside: StationSet) -> Bool {
   }
 }
 
-pub proof fn leads_by(drawn: Links, start: StationId, end: StationId, route: Route) {
+proof fn leads_by(drawn: Links, start: StationId, end: StationId, route: Route) {
   require route.hops >= 0 and leads_in(drawn, start, end, route.hops)
   claim leads(drawn, start, end)
 }

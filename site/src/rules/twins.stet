@@ -18,15 +18,11 @@ pub proof fn dimming_is_kept(change: Change, id: StationId) {
   require change.is_duplication()
   claim is_transient(change.after.links, id) == is_transient(change.before.links, change.source(id))
 
+  // Dimming depends only on the routes from a station, and those back to it.
   prove every end in 0..most_stations {
     leads_alike(change, id, end) and leads_alike(change, end, id)
   } by {
     routes_are_alike(change, id, end)
-    routes_are_alike(change, end, id)
-  }
-
-  prove every route: reach.Route {
-    not leads_in(change.before.links, change.source(id), change.twin, route.hops)
   }
 }
 
@@ -46,7 +42,6 @@ proof fn routes_are_alike(change: Change, from: StationId, to: StationId) {
   claim leads_alike(change, from, to)
 
   (start, end) = (change.source(from), change.source(to))
-  reach.leads_by(change.before.links, start, start, reach.Route { hops: 0 })
   if from == to { return }
   prove every route: reach.Route {
     leads_in(change.after.links, from, to, route.hops)
