@@ -59,3 +59,49 @@ These look deliberate, and I saw each of them.
 ### A claim that says too little
 
 The claims that the poster's dialog edits nothing (poster/form.stet) leave out Duplicate. In a scratch copy, a button in the dialog that duplicates a station passed `stet prove` of that file, where one that removes a station failed. The dialog has no such button today.
+
+## 2027-01-08, second review, at 3406738
+
+The code is the same as above. I tried what that review left: touch, a lost GPU, a long tour and large posters, and also thin paintings. I drove the built page in Chromium, with its software GPU and its emulated touch. I found four more bugs, and didn't try the six above again.
+
+These held up:
+- A poster of Fern at 4000 by 4000, made to its end. It was centered, with margins of 5% at the top and bottom.
+- Losing the GPU during a poster. The dialog said so, and the next poster was saved. The painting came back after each loss.
+- A tour of 19 surprises. The total stayed at 100,000, the address was left alone, and two Undos brought my network back.
+- A thousand steps of Undo, after 1,005 edits.
+- Show all on 160 networks whose frames barely shrink, among them flat, tiny and far paintings. It took under two seconds on each, and each view outlasted a reload.
+- Keys with the focus on a switch, the divider or Help, and zooming with the wheel during a drag.
+
+I didn't try a real GPU, a real phone or another browser.
+
+### Bugs, worst first
+
+1. **After the GPU is lost, the stations' counts can freeze, with no warning.**
+   - Input: at 900 by 600, open Triangle and wait five seconds. Crash the GPU's process (`Browser.crashGpuProcess` in the DevTools protocol), wait for the painting to come back, and open Dragon.
+   - Right answer: A and B show about 50,000 each, as they do with no crash. Losing the GPU only starts a new run (rule 2).
+   - It did: a minute later they still showed Triangle's 33,380 and 33,362, beside "100,000 tokens". The traffic and the painting went on as usual.
+   - It happened in six crashes of six. With `destroy()` on the page's device, the counts survived one loss and froze at the second. Stations that I added after that showed 0 while they painted. A faster GPU may meet this less often.
+
+2. **On a touch screen, a typed weight is thrown away by a tap on either picture.**
+   - Input: at 390 by 760 with touch, open Triangle, choose A, and type 7 over its weight to B. Tap B's frame, B's disc or the bare paper. Choose A again.
+   - Right answer: the weight is 7. That's what the same steps give with a mouse, or with a tap on B's button.
+   - It did: the weight was 1, Undo was off, and nothing said that the 7 had been dropped.
+
+3. **A painting that's a level line loses all its color, or not, by where it lies in the pane.**
+   - Input: open `?network=-5000.0.5000.0.0.5000.85.1.1.0.0.0.0.0.0_5000.0.5000.0.0.5000.225.1.1.0.0.0.0.0.0______` at 900 by 600 or 1280 by 760, and turn Frames off.
+   - Right answer: a thin line that runs from gold through green to blue, as the poster's preview shows. Stamps take their color from the token's route (SPEC.md).
+   - It did: the line was pure white, in a gray glow some seven pixels thick. At 900 by 600, panning down by one pixel gave the thin colored line.
+
+4. **A sparse painting's colors are wrong in a poster of the usual size.**
+   - Input: open `?network=-6667.0.3333.0.0.3333.55.1.1.0.0.0.0.0.0_6667.0.3333.0.0.3333.265.1.1.0.0.0.0.0.0______`. Save the whole painting on clear paper at 2000 by 200, and then at 2000 by 2000.
+   - Right answer: the same colors in both, since they show the same painting at the same scale (rule 12).
+   - It did: the first had 138 colors in smooth runs, and the second had 23, in flat bands. Blues near (110, 151, 255) all became (125, 170, 255), and some oranges near (237, 124, 0) became amber, (255, 170, 0). White paper had bands too.
+
+### For the owner to decide
+
+I saw each of these, and none breaks a written rule.
+
+- **A drag on the middle of a thin or small chosen frame stretches it, and doesn't move it.** In Fern, choose C and drag the middle of the stalk right by 0.4. It stays put and becomes 34 times as wide, since a knob takes the press. With touch, the same goes for a square frame that's 9% of the canvas's width.
+- **A pinch can move a frame.** In Triangle, at 390 by 760, put a finger on C and let it slide 12 pixels before the second lands. The view zooms, and C stays moved.
+- **Three fingers on the traffic cut links, though two don't.** In Triangle, sliding three across the chart below A cut all four links between A and the others.
+- **A tour loses the view.** Zoom out, turn Tour on, and later undo back to your network. It's at the usual view, and the address no longer has yours (rule 11).
