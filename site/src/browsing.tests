@@ -26,6 +26,17 @@ pub fn visit_with_gpu(address: Str) -> BrowserTab {
 
 pub fn address_of(network: Network) -> Text { "/?network={recipe.write(network)}" }
 
+pub fn chosen(tab: BrowserTab) -> List<Text> { tab.texts(css(".station[aria-pressed=true] b")) }
+
+pub fn network_in(tab: BrowserTab) -> Network {
+  text = tab.address().cut('=').1 else panic("the address has no network")
+  recipe.parse(text.cut('&').0) else panic("the address is damaged")
+}
+
+pub fn counts(tab: BrowserTab) -> List<Int> {
+  tab.texts(css(".count")).map(text => text.replace(",", "").to_int() else panic("{text}"))
+}
+
 pub fn triangle_without(cuts: [(StationId, StationId)]) -> Network {
   var network = patterns.triangle()
   for (from, to) in cuts { network.set_weight(Link { from, to }, 0) }

@@ -3,7 +3,7 @@ import shading { Vec2, vec2 }
 import test_tabs { BrowserTab, becomes_true, css, open_tab, wait }
 import ./affine { Affine }
 import ./browsing {
-  address_of, brightness, look_after, open_with_gpu, paint_at, stroke, triangle_without,
+  address_of, brightness, chosen, counts, look_after, network_in, open_with_gpu, paint_at, stroke, triangle_without,
   visit_with_gpu,
 }
 import ./patterns { Pattern }
@@ -26,21 +26,10 @@ fn duplicate(tab: BrowserTab, station: Str) {
   tab.click("Duplicate")
 }
 
-fn chosen(tab: BrowserTab) -> List<Text> { tab.texts(css(".station[aria-pressed=true] b")) }
-
 // Chooses a station, and reads its fields.
 fn weights(tab: BrowserTab, from: Str) -> Text {
   tab.click("Station {from}")
   tab.texts(css(".station b")).map(to => tab.value("Weight to {to}")).join(" ")
-}
-
-fn network_in(tab: BrowserTab) -> Network {
-  text = tab.address().cut('=').1 else panic("the address has no network")
-  recipe.parse(text.cut('&').0) else panic("the address is damaged")
-}
-
-fn counts(tab: BrowserTab) -> List<Int> {
-  tab.texts(css(".count")).map(text => text.replace(",", "").to_int() else panic("{text}"))
 }
 
 fn holds_about(tab: BrowserTab, expected: [Int]) -> Bool {
