@@ -1,7 +1,9 @@
 // What becomes of a weight that's typed.
+import shading { vec2 }
 import test_tabs { BrowserTab, css, open_blank_tab }
-import ./browsing { chosen, network_in }
+import ./browsing { chosen, network_in, stroke }
 import ./patterns
+import ./rules/links { Link }
 
 with test_tabs
 
@@ -67,4 +69,71 @@ test "a finger's drag says why a weight was refused" {
   drag_c(tab)
   expect weight(tab) == 1
   expect tab.is_visible("Weight to B: Value must be less than or equal to 99.")
+}
+
+// Each way of going on from a field. None of them changes the weight from A to B by itself.
+type Leaving =
+  | press_enter
+  | press_tab
+  | click_frame
+  | click_station
+  | tap_frame
+  | tap_traffic
+  | tap_station
+  | tap_add
+  | drag_frame
+  | drag_paper
+  | drag_link
+  | swipe
+  | pinch_painting
+  | pinch_traffic
+
+fn leave(tab: BrowserTab, way: Leaving) {
+  match way {
+    :press_enter => tab.press("enter")
+    :press_tab => tab.press("tab")
+    :click_frame => stroke(tab, "#easel", [vec2(50, 43)])
+    :click_station => tab.click("Station B")
+    :tap_frame => tap_at(tab, "#easel", 50, 43)
+    :tap_traffic => tap_at(tab, "#board", -95, -95)
+    :tap_station => tab.tap("Station B")
+    :tap_add => tab.tap("Add a station")
+    :drag_frame => drag_c(tab)
+    :drag_paper => slide(tab, "#easel", [(-100.0, -40.0)], 20)
+    :drag_link => slide(tab, "#board", [(-48.0, 46.0)], 96)
+    :swipe => slide(tab, "#board", [(-60.0, 0.0)], 55)
+    :pinch_painting => slide(tab, "#easel", [(-100.0, -40.0), (50.0, 43.0)], 20)
+    :pinch_traffic => slide(tab, "#board", [(-95.0, -95.0), (48.0, 46.0)], 20)
+  }
+}
+
+// Puts a finger on each place, slides the last one to the right, and lifts them all.
+fn slide(tab: BrowserTab, svg: Str, places: [(F64, F64)], distance: F64) {
+  for k, (x, y) in places { tab.finger_down(css(svg), x, y, finger: k + 1) }
+  (x, y) = places[places.size - 1]
+  tab.finger_move(css(svg), x + distance, y, finger: places.size)
+  for k in 0..places.size { tab.finger_up(finger: k + 1) }
+}
+
+fn is_refused(tab: BrowserTab) -> Bool { tab.has_text(css("body"), "Weight to B: ") }
+
+test "however its field is left, a weight that was typed is kept as one step of Undo" {
+  set_time_limit(5m)
+  tab = type_on_phone("7")
+  leave(tab, Leaving.all[each(0..Leaving.all.size)])
+  expect weight(tab) == 7 and not is_refused(tab)
+
+  var typed = patterns.triangle()
+  typed.set_weight(Link { from: 0, to: 1 }, 7)
+  if network_in(tab) != typed { tab.click("Undo") }
+  expect network_in(tab) == typed
+  tab.click("Undo")
+  expect network_in(tab) == patterns.triangle()
+}
+
+test "however its field is left, the page says why it refuses anything else" {
+  set_time_limit(10m)
+  tab = type_on_phone(each("100", "2.5", "-", ""))
+  leave(tab, Leaving.all[each(0..Leaving.all.size)])
+  expect weight(tab) == 1 and is_refused(tab)
 }
