@@ -1,4 +1,5 @@
 // The panel under the traffic: where the tokens are, and the controls for whatever is chosen.
+import browser
 import icons { Icon }
 import ./rules/links { Link, StationId, Weight }
 import ./rules/network { Station }
@@ -92,25 +93,7 @@ view LinkControls(link: Link) {
 }
 
 view StationControls(id: StationId, station: Station) {
-  <div class="weights">
-    <span class="muted">"Weights to"</span>
-    for to in studio.network.ids() {
-      link = Link { from: id, to }
-      <label>
-        {name(to)}
-        <input
-          type="number"
-          min="0"
-          max={links.heaviest}
-          aria-label="Weight to {name(to)}"
-          value={studio.network.links.weight(link)}
-          on.change={studio.set_weight(link, value)}
-          // A click elsewhere confirms the weight, but only after that click's gesture has begun.
-          on.blur={studio.checkpoint()}
-        />
-      </label>
-    }
-  </div>
+  <Weights from={id}/>
   <label class="hue" style.--hue={station.hue}>
     "Color"
     <input
@@ -133,4 +116,52 @@ view StationControls(id: StationId, station: Station) {
       <Icon name={icons.trash_2}/>"Remove"
     </button>
   </div>
+}
+
+view Weights(from: StationId) {
+  // Counting this up replaces the fields with fresh ones.
+  var edition = 0
+
+  // A mouse's press confirms what was typed, but a finger's doesn't. This captures the press, since
+  // what a picture does with it may remove the field.
+  task confirm_on_touch {
+    window.on_pointerdown(
+      event => {
+        is_on_picture = event.target?.as<Element>()?.closest(".picture") is not none
+        if event.pointer_type != "mouse" and is_on_picture { leave_field() }
+      },
+      capture: true,
+    )
+  }
+
+  // Stet says why it refused a text once the field is removed, but not if code only blurs it.
+  action leave_field() {
+    skip if running
+
+    field = document.query_selector(".weights :focus") else return
+    Window.report_change(field.id)
+    await next_draw()
+    @edition += 1
+  }
+
+  <div class="weights" key={@edition}>
+    <span class="muted">"Weights to"</span>
+    for to in studio.network.ids() {
+      <label>{name(to)}<WeightField link={Link { from, to }}/></label>
+    }
+  </div>
+}
+
+view WeightField(link: Link) {
+  <input
+    id="weight-{link.to}"
+    type="number"
+    min="0"
+    max={links.heaviest}
+    aria-label="Weight to {name(link.to)}"
+    value={studio.network.links.weight(link)}
+    on.change={studio.set_weight(link, value)}
+    // A click elsewhere confirms the weight, but only after that click's gesture has begun.
+    on.blur={studio.checkpoint()}
+  />
 }

@@ -102,7 +102,7 @@ fn leave(tab: BrowserTab, way: Leaving) {
     :drag_paper => slide(tab, "#easel", [(-100.0, -40.0)], 20)
     :drag_link => slide(tab, "#board", [(-48.0, 46.0)], 96)
     :swipe => slide(tab, "#board", [(-60.0, 0.0)], 55)
-    :pinch_painting => slide(tab, "#easel", [(-100.0, -40.0), (50.0, 43.0)], 20)
+    :pinch_painting => slide(tab, "#easel", [(-100.0, -40.0), (0.0, -43.0)], 20)
     :pinch_traffic => slide(tab, "#board", [(-95.0, -95.0), (48.0, 46.0)], 20)
   }
 }
@@ -133,7 +133,14 @@ test "however its field is left, a weight that was typed is kept as one step of 
 
 test "however its field is left, the page says why it refuses anything else" {
   set_time_limit(10m)
-  tab = type_on_phone(each("100", "2.5", "-", ""))
+  tab = type_on_phone(each("100", "2.5", "-"))
   leave(tab, Leaving.all[each(0..Leaving.all.size)])
   expect weight(tab) == 1 and is_refused(tab)
+}
+
+test "a field that's left empty shows the weight again" {
+  set_time_limit(2m)
+  tab = type_on_phone("")
+  leave(tab, each(Leaving.press_tab, Leaving.drag_paper))
+  expect weight(tab) == 1 and tab.value("Weight to B") == "1"
 }
