@@ -1,6 +1,6 @@
 // What becomes of a weight that's typed.
 import shading { vec2 }
-import test_tabs { BrowserTab, css, open_blank_tab }
+import test_tabs { BrowserTab, css, open_blank_tab, open_tab }
 import ./browsing { chosen, network_in, stroke }
 import ./patterns
 import ./rules/links { Link }
@@ -143,4 +143,38 @@ test "a field that's left empty shows the weight again" {
   tab = type_on_phone("")
   leave(tab, each(Leaving.press_tab, Leaving.drag_paper))
   expect weight(tab) == 1 and tab.value("Weight to B") == "1"
+}
+
+// ## Undo in a field
+
+// The weight from A to B is 5 in the fern.
+fn fern_with_nine() -> BrowserTab {
+  tab = open_tab("/")
+  tab.click("Station A")
+  tab.type("Weight to B", "9")
+  tab.press("enter")
+  tab
+}
+
+fn both_have(tab: BrowserTab, expected: Int) -> Bool {
+  tab.value("Weight to B") == "{expected}" and weight(tab) == expected
+}
+
+test "in a weight's field, the keys for Undo and Redo change the network too" {
+  set_time_limit(2m)
+  tab = fern_with_nine()
+  for (key, expected) in [("ctrl+z", 5), ("ctrl+shift+z", 9), ("up", 10), ("ctrl+z", 9)] {
+    tab.press(key)
+    expect both_have(tab, expected)
+  }
+}
+
+test "Ctrl+Z takes back only the typing that hasn't been confirmed" {
+  set_time_limit(2m)
+  tab = fern_with_nine()
+  tab.type("Weight to B", "3")
+  tab.press("ctrl+z")
+  expect both_have(tab, 9)
+  tab.click("Undo")
+  expect both_have(tab, 5)
 }
