@@ -1,7 +1,8 @@
 // What becomes of a weight that's typed.
+import random
 import shading { vec2 }
-import test_tabs { BrowserTab, css, open_blank_tab, open_tab }
-import ./browsing { chosen, network_in, stroke }
+import test_tabs { BrowserTab, css, open_blank_tab, open_tab, wait }
+import ./browsing { address_of, chosen, network_in, stroke }
 import ./patterns
 import ./rules/links { Link }
 
@@ -177,4 +178,112 @@ test "Ctrl+Z takes back only the typing that hasn't been confirmed" {
   expect both_have(tab, 9)
   tab.click("Undo")
   expect both_have(tab, 5)
+}
+
+// ## Against a model
+
+type Step =
+  | type_digit
+  | type_same
+  | type_too_much
+  | enter
+  | up
+  | undo_key
+  | redo_key
+  | browsers_redo_key
+  | undo_button
+  | redo_button
+  | undo_key_in_dialog
+
+// `versions` has each weight that Undo and Redo can reach, and `typed` hasn't been confirmed.
+type Model { versions: List<Int>, at: Int = 0, typed: Int? = none }
+
+fn Model.weight(self) -> Int { @versions[@at] }
+
+// Text that's refused stays in its field.
+fn Model.confirm(edit self) {
+  typed = @typed else return
+  if typed > 99 { return }
+  @typed = none
+  if typed == @weight() { return }
+  @versions.truncate(@at + 1)
+  @versions.push(typed)
+  @at += 1
+}
+
+fn Model.leave_field(edit self) {
+  @confirm()
+  @typed = none
+}
+
+fn Model.undo(edit self) { @at = max(@at - 1, 0) }
+
+fn Model.redo(edit self) { @at = min(@at + 1, @versions.size - 1) }
+
+fn Model.type(edit self, tab: BrowserTab, number: Int) {
+  tab.type("Weight to B", "{number}")
+  @typed = number
+}
+
+// Takes a step both on the page and in the model.
+fn Model.take_step(edit self, tab: BrowserTab, step: Step, digit: Int) {
+  match step {
+    :type_digit => @type(tab, digit)
+    :type_same => @type(tab, @weight())
+    :type_too_much => @type(tab, 100)
+    :enter => {
+      tab.press_in("Weight to B", "enter")
+      @confirm()
+    }
+
+    :up => if @typed != 100 {
+      tab.press_in("Weight to B", "up")
+      @typed = (@typed else @weight()) + 1
+      @confirm()
+    }
+
+    :undo_key => {
+      tab.press_in("Weight to B", "ctrl+z")
+      if @typed.take() is none { @undo() }
+    }
+
+    :redo_key => {
+      tab.press_in("Weight to B", "ctrl+shift+z")
+      if @typed is none { @redo() }
+    }
+
+    :browsers_redo_key => tab.press_in("Weight to B", "ctrl+y")
+    :undo_button => if tab.is_enabled("Undo") {
+      tab.click("Undo")
+      @leave_field()
+      @undo()
+    }
+
+    :redo_button => if @typed is none and tab.is_enabled("Redo") {
+      tab.click("Redo")
+      @redo()
+    }
+
+    :undo_key_in_dialog => {
+      tab.click("Help")
+      tab.press("ctrl+z")
+      tab.click("Close")
+      @leave_field()
+    }
+  }
+}
+
+test "whatever is typed, undone and redone, a field shows the network's weight or the typing" {
+  set_time_limit(10m)
+  tab = open_tab(address_of(patterns.fern()))
+  tab.click("Station A")
+  var dice = random.new(each(1, 2, 3)), model = Model { versions: [5] }
+  for _ in 0..120 {
+    model.take_step(tab, Step.all[dice.below(Step.all.size)], dice.below(10))
+
+    // The address may only change so often.
+    wait(1s)
+    expect weight(tab) == model.weight()
+    expect tab.value("Weight to B") == "{model.typed else model.weight()}"
+  }
 }
