@@ -1,6 +1,7 @@
 // The panel under the traffic: where the tokens are, and the controls for whatever is chosen.
 import browser
 import icons { Icon }
+import ./keys
 import ./rules/links { Link, StationId, Weight }
 import ./rules/network { Station }
 import ./rules/reach
@@ -153,13 +154,49 @@ view Weights(from: StationId) {
 }
 
 view WeightField(link: Link) {
+  live weight = studio.network.links.weight(link)
+
+  // What's typed can be the same as the weight, so the text alone doesn't tell.
+  var has_typed = false
+
+  fn follow(field: HTMLInputElement) {
+    // The browser has its own history of the field, which knows nothing of the network's.
+    field.on_beforeinput(event => {
+      if event.input_type.starts_with("history") { event.prevent_default() }
+    })
+
+    field.on_input(event => @has_typed = event.as<InputEvent>() is not none)
+    field.on_change(_ => @has_typed = false)
+    field.on_blur(_ => @has_typed = false)
+  }
+
+  // While there's typing to take back or to keep, the page doesn't hear Undo and Redo.
+  fn press(event: KeyEvent) {
+    if event.key == "Enter" { @has_typed = false }
+    key = keys.undo_or_redo(event) else return
+    field = browser.event_of(event.handle)?.target?.as<HTMLInputElement>() else return
+    if not @has_typed and field.value.to_int() == @weight { return }
+    event.prevent_default()
+    event.stop_propagation()
+    if key == :undo { take_back_typing(field) }
+  }
+
+  // Until it's blurred, the browser goes on comparing the field with its text before the typing.
+  fn take_back_typing(field: HTMLInputElement) {
+    field.value = "{@weight}"
+    field.blur()
+    field.focus()
+  }
+
   <input
     id="weight-{link.to}"
     type="number"
     min="0"
     max={links.heaviest}
     aria-label="Weight to {name(link.to)}"
-    value={studio.network.links.weight(link)}
+    value={@weight}
+    on.mount={follow(element)}
+    on.keydown={press(event)}
     on.change={studio.set_weight(link, value)}
     // A click elsewhere confirms the weight, but only after that click's gesture has begun.
     on.blur={studio.checkpoint()}

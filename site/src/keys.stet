@@ -7,7 +7,7 @@ import ./painting/lens
 import ./settings
 import ./studio
 
-table Action  | keys: Str     | label: Str {
+pub table Action  | keys: Str     | label: Str {
   undo        | "mod+z"       | "Undo"
   redo        | "mod+shift+z" | "Redo"
   surprise    | "n"           | "Make up a new pattern"
@@ -41,8 +41,14 @@ var shows_help = false
 
 pub fn show_help() { @shows_help = true }
 
+pub fn undo_or_redo(event: KeyEvent) -> Action? {
+  [Action.undo, Action.redo].first_where(id => shortcuts.keys_of(event) == id.keys)
+}
+
 pub fn press(event: KeyEvent) {
-  match @listener.press(event, commands) else return {
+  // A weight's field only lets Undo and Redo through if they're meant for the network.
+  in_text_field = event.in_text_field and undo_or_redo(event) is none
+  match @listener.press(KeyEvent { ..event, in_text_field }, commands) else return {
     :undo => studio.step_back()
     :redo => studio.step_forward()
     :surprise => if not event.repeat { studio.open_surprise() }

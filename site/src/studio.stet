@@ -127,7 +127,9 @@ pub fn step_forward() {
   if @history.redo(edit @at_checkpoint) { return_to_checkpoint() }
 }
 
+// A station stays chosen if only weights change, so that its fields show them.
 fn return_to_checkpoint() {
+  keeps_station = @selection is :station(_) and @at_checkpoint.slots == @network.slots
   @draft.restore(@at_checkpoint)
-  @selection = :nothing
+  if not keeps_station { @selection = :nothing }
 }

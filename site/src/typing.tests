@@ -180,6 +180,17 @@ test "Ctrl+Z takes back only the typing that hasn't been confirmed" {
   expect both_have(tab, 5)
 }
 
+test "a weight that has been undone can be typed again, after some typing was taken back" {
+  set_time_limit(2m)
+  tab = fern_with_nine()
+  tab.type("Weight to B", "3")
+  for _ in 0..2 { tab.press("ctrl+z") }
+  expect both_have(tab, 5)
+  tab.type("Weight to B", "9")
+  tab.press("enter")
+  expect both_have(tab, 9)
+}
+
 // ## Against a model
 
 type Step =
@@ -279,7 +290,8 @@ test "whatever is typed, undone and redone, a field shows the network's weight o
   tab.click("Station A")
   var dice = random.new(each(1, 2, 3)), model = Model { versions: [5] }
   for _ in 0..120 {
-    model.take_step(tab, Step.all[dice.below(Step.all.size)], dice.below(10))
+    // With so few digits, the same weights keep coming back.
+    model.take_step(tab, Step.all[dice.below(Step.all.size)], dice.below(4))
 
     // The address may only change so often.
     wait(1s)
