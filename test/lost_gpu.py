@@ -1,8 +1,9 @@
 #!/usr/bin/env python3
-# Takes the GPU away from the built page, in Chromium, and checks that the counts follow the tokens
-# again. A page test can't, since its GPU is only ever lost when it has nothing left to do.
+# Takes the GPU away from the built page at each kind of moment, and checks that the counts follow the
+# tokens again. A page test can't, since its GPU is only ever lost when it has nothing left to do.
 import functools
 import http.server
+import itertools
 import json
 import os
 import shutil
@@ -102,22 +103,61 @@ def expect_counts_of(page, pattern):
     )
 
 
-# The page's devices are kept, to tell when it has found a new one.
+# This keeps the page's devices, and destroys the latest just after a chosen call. While the GPU is
+# hung, it answers no read. Nothing is drawn, which would only slow the test.
 SPY = """
-window.devices = []
-const requestDevice = GPUAdapter.prototype.requestDevice
-GPUAdapter.prototype.requestDevice = async function (...args) {
-  const device = await requestDevice.apply(this, args)
-  devices.push(device)
-  return device
+var devices = [], fatalCall = null, isHung = false
+GPURenderPassEncoder.prototype.draw = () => {}
+
+for (const kind of [GPUAdapter, GPUBuffer, GPUCanvasContext, GPUDevice, GPUQueue]) {
+  for (const [name, { value }] of Object.entries(Object.getOwnPropertyDescriptors(kind.prototype))) {
+    if (typeof value != 'function' || name == 'constructor') continue
+    const strike = () => {
+      if (fatalCall != name) return
+      fatalCall = null
+      devices.at(-1).destroy()
+    }
+
+    kind.prototype[name] = function (...args) {
+      const call = () => value.apply(this, args)
+      if (name == 'requestDevice') return call().then(device => (devices.push(device), strike(), device))
+      if (name == 'mapAsync' && isHung) return devices.at(-1).lost.then(call)
+      const result = call()
+      strike()
+      return result
+    }
+  }
 }
 """
 
 
-def lose_gpu(page, lose):
-    before = page.run("devices.length")
-    lose()
-    wait_for("a new GPU", lambda: page.run("devices.length"), lambda found: found > before)
+def crash(page):
+    page.ask("Browser.crashGpuProcess")
+
+
+# However quick the GPU is, the page has then begun a count that it can't finish.
+def hang_and_crash(page):
+    page.run("isHung = true")
+    time.sleep(1)
+    crash(page)
+    page.run("isHung = false")
+
+
+def in_a_frame(call):
+    return lambda page: page.run(f"fatalCall = '{call}'")
+
+
+# The page only makes these calls as it takes up a new GPU, so that's a second loss.
+def while_recovering(call):
+    return lambda page: page.run(f"fatalCall = '{call}'; devices.at(-1).destroy()")
+
+
+LOSSES = {
+    "a crash": crash,
+    "a hang": hang_and_crash,
+    **{call: in_a_frame(call) for call in ["submit", "mapAsync", "getMappedRange"]},
+    **{call: while_recovering(call) for call in ["requestDevice", "createComputePipelineAsync"]},
+}
 
 
 def check(page, address):
@@ -129,10 +169,11 @@ def check(page, address):
     page.ask("Page.navigate", url=address)
     wait_for("the page", lambda: counts(page), bool)
     expect_counts_of(page, "Triangle")
-    for pattern in ["Dragon", "Fern"]:
-        # By then the page has begun its next count.
-        time.sleep(0.7)
-        lose_gpu(page, lambda: page.ask("Browser.crashGpuProcess"))
+    for (name, lose), pattern in zip(LOSSES.items(), itertools.cycle(["Dragon", "Fern"])):
+        print(f"Losing the GPU at {name}", flush=True)
+        before = page.run("devices.length")
+        lose(page)
+        wait_for("a new GPU", lambda: page.run(f"devices.length > {before} && !fatalCall"), bool)
         expect_counts_of(page, pattern)
 
 
