@@ -78,6 +78,9 @@ task play {
     and @traffic_canvas is some(traffic)
     and @painting_canvas is some(painting)
 
+  // A lost GPU never answers, so a count that outlived its world would hold up all the later ones.
+  on_exit(() => publish_census.stop())
+
   // A new world starts from the network as it is, so any earlier orders are out of date.
   var world = World(studio.hand_over().network), breeze = Breeze()
   var last_frame = await Window.next_frame(), next_census = 0.0
