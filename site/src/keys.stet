@@ -7,31 +7,31 @@ import ./painting/lens
 import ./settings
 import ./studio
 
-pub table Action  | keys: Str     | label: Str {
-  undo        | "mod+z"       | "Undo"
-  redo        | "mod+shift+z" | "Redo"
-  surprise    | "n"           | "Make up a new pattern"
-  slow_motion | "s"           | "Slow motion"
-  frames      | "f"           | "Show or hide the frames"
-  delete      | "delete"      | "Cut the chosen link, or remove the chosen station"
-  left        | "left"        | "Move the chosen frame left"
-  right       | "right"       | "Move it right"
-  up          | "up"          | "Move it up"
-  down        | "down"        | "Move it down"
-  turn_left   | "["           | "Turn it left"
-  turn_right  | "]"           | "Turn it right"
-  shrink      | "-"           | "Make it smaller"
-  grow        | "="           | "Make it larger"
-  narrow      | ","           | "Make it narrower"
-  widen       | "."           | "Make it wider"
-  lean_left   | "<"           | "Lean it left"
-  lean_right  | ">"           | "Lean it right"
-  mirror      | "m"           | "Mirror it"
-  look_left   | "shift+left"  | "Look left in the painting"
-  look_right  | "shift+right" | "Look right"
-  look_up     | "shift+up"    | "Look up"
-  look_down   | "shift+down"  | "Look down"
-  help        | "?"           | "Help"
+pub table Action | keys: Str     | label: Str {
+  undo           | "mod+z"       | "Undo"
+  redo           | "mod+shift+z" | "Redo"
+  surprise       | "n"           | "Make up a new pattern"
+  slow_motion    | "s"           | "Slow motion"
+  frames         | "f"           | "Show or hide the frames"
+  delete         | "delete"      | "Cut the chosen link, or remove the chosen station"
+  left           | "left"        | "Move the chosen frame left"
+  right          | "right"       | "Move it right"
+  up             | "up"          | "Move it up"
+  down           | "down"        | "Move it down"
+  turn_left      | "["           | "Turn it left"
+  turn_right     | "]"           | "Turn it right"
+  shrink         | "-"           | "Make it smaller"
+  grow           | "="           | "Make it larger"
+  narrow         | ","           | "Make it narrower"
+  widen          | "."           | "Make it wider"
+  lean_left      | "<"           | "Lean it left"
+  lean_right     | ">"           | "Lean it right"
+  mirror         | "m"           | "Mirror it"
+  look_left      | "shift+left"  | "Look left in the painting"
+  look_right     | "shift+right" | "Look right"
+  look_up        | "shift+up"    | "Look up"
+  look_down      | "shift+down"  | "Look down"
+  help           | "?"           | "Help"
 }
 
 const commands = Action.all.map(id => shortcuts.Command { id, label: id.label, keys: id.keys })

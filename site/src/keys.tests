@@ -1,8 +1,8 @@
 import test_tabs { BrowserTab, css, open_tab, wait }
-import ./browsing { stroke }
+import ./browsing { network_in, stroke }
 import ./patterns
 import ./recipe
-import ./rules/links { Link }
+import ./rules/links { Link, StationId }
 import ./traffic/chart { Chart }
 
 with test_tabs
@@ -233,3 +233,27 @@ test "the keys can change a frame in every way that it can change" {
 }
 
 fn overlap(one: [F64], other: [F64]) -> F64 { List.filled_by(6, k => one[k] * other[k]).sum() }
+
+// ## The arrows, after a button in the panel
+
+// The first number of a station in the address.
+fn x_of(tab: BrowserTab, id: StationId) -> Int? { network_in(tab).slots[id]?.frame.center.x }
+
+fn press_button(tab: BrowserTab, button: Str, by_key: Bool) {
+  if by_key { tab.press_in(button, "enter") } else { tab.click(button) }
+}
+
+test "the arrows nudge a copy straight after Duplicate" {
+  set_time_limit(2m)
+  tab = open_tab("/")
+  tab.click("Station A")
+  press_button(tab, "Duplicate", each(false, true))
+  tab.press("right")
+  expect x_of(tab, 4) == 576 and x_of(tab, 0) == 376
+  tab.press("shift+right")
+  expect tab.address().contains("&view=")
+  tab.click("Undo")
+  expect x_of(tab, 4) == 376
+  tab.click("Undo")
+  expect x_of(tab, 4) is none
+}
