@@ -1,9 +1,10 @@
 import test_tabs { BrowserTab, css, open_tab, wait }
-import ./browsing { network_in, stroke }
+import ./browsing { address_of, chosen, network_in, stroke, triangle_without }
 import ./patterns
 import ./recipe
 import ./rules/links { Link, StationId }
 import ./traffic/chart { Chart }
+import ./words
 
 with test_tabs
 
@@ -256,4 +257,66 @@ test "the arrows nudge a copy straight after Duplicate" {
   expect x_of(tab, 4) == 376
   tab.click("Undo")
   expect x_of(tab, 4) is none
+}
+
+// Between them, these show every control. In two of them a button turns itself off, and in one
+// Remove is refused.
+type Panel = of_station | of_link | nearly_full | with_no_way_out
+
+fn open_panel(panel: Panel) -> BrowserTab {
+  var network = triangle_without(if panel == :with_no_way_out { [(0, 1), (0, 2)] } else { [] })
+  if panel == :nearly_full {
+    for _ in 0..4 { _ = network.duplicate(1) }
+  }
+
+  tab = open_tab(address_of(network))
+  if panel == :of_link {
+    stroke(tab, "#board", [Chart(network).arc(Link { from: 0, to: 1 }).point(0.5)])
+  } else {
+    tab.click("Station A")
+  }
+
+  tab
+}
+
+// The places of the frames, and whether the view has moved.
+fn places(tab: BrowserTab) -> (List<Int?>, Bool) {
+  (List.filled_by(8, id => x_of(tab, id)), tab.address().contains("&view="))
+}
+
+test "after any button in the panel, the arrows move the chosen frame and the view" {
+  set_time_limit(10m)
+  (panel, by_key) = (Panel.all[each(0..Panel.all.size)], each(false, true))
+  first = open_panel(panel)
+  labels = first.texts(css(".inspector button"))
+  first.close()
+  for label in labels {
+    tab = open_panel(panel)
+    press_button(tab, css(".inspector button", text: label), by_key)
+    (before, _) = places(tab)
+    expected = List.filled_by(8, id => {
+      if chosen(tab) == [words.name(id)] { before[id].map(x => x + 200) } else { before[id] }
+    })
+
+    tab.press("right")
+    tab.press("shift+right")
+    expect places(tab) == (expected, true)
+    tab.close()
+  }
+}
+
+test "each field and slider in the panel keeps the arrows for itself" {
+  set_time_limit(2m)
+  (panel, control, key) = each(
+    (Panel.of_station, "Color", "right"),
+    (Panel.of_station, "Weight to B", "up"),
+    (Panel.of_link, "Weight", "right"),
+  )
+
+  tab = open_panel(panel)
+  (frames, text) = (outlines(tab), tab.value(control))
+  tab.press_in(control, key)
+  expect tab.value(control).to_int() == text.to_int().map(number => number + 1)
+  tab.press("shift+{key}")
+  expect outlines(tab) == frames and not tab.address().contains("&view=")
 }
