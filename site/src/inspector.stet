@@ -24,9 +24,14 @@ pub view Inspector() {
   </section>
 }
 
-// The arrow keys would move a frame too, if the page heard them. So their steps of Undo begin here.
+fn field_of(event: KeyEvent) -> HTMLInputElement? {
+  browser.event_of(event.handle)?.target?.as<HTMLInputElement>()
+}
+
+// The arrow keys in a field or a slider would move a frame too, if the page heard them. So their
+// steps of Undo begin here.
 fn keep_arrows(event: KeyEvent) {
-  if not event.key.starts_with("Arrow") { return }
+  if not event.key.starts_with("Arrow") or field_of(event) is none { return }
   event.stop_propagation()
   if not event.repeat { studio.checkpoint() }
 }
@@ -174,7 +179,7 @@ view WeightField(link: Link) {
   fn press(event: KeyEvent) {
     if event.key == "Enter" { @has_typed = false }
     key = keys.undo_or_redo(event) else return
-    field = browser.event_of(event.handle)?.target?.as<HTMLInputElement>() else return
+    field = field_of(event) else return
     if not @has_typed and field.value.to_int() == @weight { return }
     event.prevent_default()
     event.stop_propagation()
