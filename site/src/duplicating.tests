@@ -3,8 +3,8 @@ import shading { Vec2, vec2 }
 import test_tabs { BrowserTab, becomes_true, css, open_tab, wait }
 import ./affine { Affine }
 import ./browsing {
-  address_of, brightness, chosen, counts, look_after, network_in, open_with_gpu, paint_at, stroke, triangle_without,
-  visit_with_gpu,
+  address_of, brightness, chosen, counts, look_after, network_in, open_with_gpu, paint_at, stroke,
+  triangle_without, visit_with_gpu,
 }
 import ./patterns { Pattern }
 import ./recipe

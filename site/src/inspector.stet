@@ -131,13 +131,10 @@ view Weights(from: StationId) {
   // A mouse's press confirms what was typed, but a finger's doesn't. This captures the press, since
   // what a picture does with it may remove the field.
   task confirm_on_touch {
-    window.on_pointerdown(
-      event => {
-        is_on_picture = event.target?.as<Element>()?.closest(".picture") is not none
-        if event.pointer_type != "mouse" and is_on_picture { leave_field() }
-      },
-      capture: true,
-    )
+    window.on_pointerdown(event => {
+      is_on_picture = event.target?.as<Element>()?.closest(".picture") is not none
+      if event.pointer_type != "mouse" and is_on_picture { leave_field() }
+    }, capture: true)
   }
 
   // Stet says why it refused a text once the field is removed, but not if code only blurs it.
