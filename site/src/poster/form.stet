@@ -4,7 +4,6 @@ import tasks
 import widgets/dialog
 import ../painting/layout
 import ../painting/lens
-import ../rules/draft { Draft }
 import ../rules/lasting
 import ../stage
 import ../studio
@@ -96,14 +95,13 @@ task give_up_without_gpu {
 // ## The dialog
 
 pub view PosterDialog() {
-  // Nothing in the dialog changes the network, starts a run, makes a step of Undo or moves the
-  // view.
-  claim never uses Draft.new
-  claim never uses Draft.restore
-  claim never uses Draft.put
-  claim never uses Draft.set_weight
-  claim never uses Draft.remove
-  claim never uses studio.checkpoint
+  // Nothing in the dialog changes the network, starts a run or makes a step of Undo. Every edit has
+  // to write one of these vars, and the exception is a live value, which can only read.
+  claim never uses studio.draft except [studio.network]
+  claim never uses studio.history
+  claim never uses studio.at_checkpoint
+
+  // Nor does it move the view.
   claim never uses lens.reset
   claim never uses lens.return_to
   claim never uses lens.show_all
