@@ -2,6 +2,7 @@
 import browser
 import gpu
 import math { tau }
+import worker
 import widgets/toasts
 import ./breeze { Breeze }
 import ./painting/lens
@@ -10,9 +11,11 @@ import ./rules/links { most_stations }
 import ./rules/network { Network }
 import ./settings
 import ./studio
+import ./traffic/portholes { Porthole }
 import ./world { World }
 
 const census_milliseconds = 500.0
+const aiming_time = 200ms
 
 // This is WebGPU's flag for a texture that can be drawn on.
 const render_attachment = 0x10
@@ -23,6 +26,10 @@ pub var has_gpu: Bool? = none
 // that was lost in one would be missing from the total.
 pub var census = List.filled(most_stations, 0)
 live waiting = studio.network.dead_ends().sum(id => @census[id])
+
+// What each station's disc shows, and the network that it was last aimed at.
+var discs = List.filled(most_stations, Porthole {})
+var aimed_at: Network? = none
 
 var traffic_canvas: HTMLCanvasElement? = none
 var painting_canvas: HTMLCanvasElement? = none
@@ -100,7 +107,8 @@ task play {
     world.aim(painting, swayed, lens.sight, @waiting)
     world.step(swayed, seconds, settings.is_on(:slow_motion))
     world.show_painting(painting)
-    world.show_traffic(traffic, swayed, F32(now / 1000 % tau))
+    aim_discs(swayed)
+    world.show_traffic(traffic, swayed, @discs, F32(now / 1000 % tau))
     if now >= next_census {
       publish_census(world.swarm.census(), studio.network)
       next_census = now + census_milliseconds
@@ -110,6 +118,24 @@ task play {
       await give_way(world.swarm.tokens.count(token => token.is_strolling))
     }
   }
+}
+
+// Fitting the discs can take longer than a frame, so it's done on another core. They then glide to
+// the new fit, which also keeps a drag or the breeze from asking for one in every frame.
+action aim_discs(network: Network) {
+  skip if running
+
+  if @aimed_at == network { return }
+  @aimed_at = network
+  wanted = await worker.run(() => portholes.fit(network)) else portholes.fit(network)
+  (before, started) = (@discs, Clock.monotonic())
+  while Clock.monotonic() - started < aiming_time {
+    share = F32((Clock.monotonic() - started).ms()) / F32(aiming_time.ms())
+    @discs = List.filled_by(most_stations, id => before[id] + (wanted[id] - before[id]) * share)
+    await sleep(10ms)
+  }
+
+  @discs = wanted
 }
 
 // On a slow GPU, frames would pile up and leave a poster almost none of its time. So this waits for

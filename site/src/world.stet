@@ -8,6 +8,7 @@ import ./rules/draft { Draft }
 import ./rules/moves
 import ./rules/network { Network }
 import ./swarm { Swarm }
+import ./traffic/portholes { Porthole }
 import ./traffic/scene
 import ./viewport { Viewport }
 
@@ -81,7 +82,13 @@ pub fn World.show_painting(edit self, canvas: HTMLCanvasElement) {
   print.show(graphics.Frame.new(canvas), @film.average)
 }
 
-pub fn World.show_traffic(self, canvas: HTMLCanvasElement, network: Network, time: F32) {
+pub fn World.show_traffic(
+  self,
+  canvas: HTMLCanvasElement,
+  network: Network,
+  portholes: [Porthole],
+  time: F32,
+) {
   graphics.resize_to_display(canvas, most_pixels: 1_500_000)
-  scene.draw(graphics.Frame.new(canvas), network, @swarm, @pace, time)
+  scene.draw(graphics.Frame.new(canvas), network, portholes, @swarm, @pace, time)
 }

@@ -9,7 +9,7 @@ import ../rules/moves
 import ../rules/network { Network }
 import ../swarm { Mark }
 import ../viewport
-import ./settling
+import ../settling
 
 // After this many, at most a thousandth is left of where a token started, and of its first color.
 pub const hops_to_spread_out = 170

@@ -11,15 +11,16 @@ import ../rules/network { Network }
 import ../rules/reach
 import ../swarm { Load, Mark, Swarm, share_covered }
 import ./chart { Chart }
+import ./portholes { Porthole }
 
-// `zoom` enlarges the station's frame to fill a disc of radius 1.
+// `zoom` enlarges the station's porthole to fill a disc of radius 1.
 data Miniature { center: Vec2, zoom: F32, brightness: F32 }
 
-fn Miniature.new(network: Network, id: StationId) -> Miniature {
+fn Miniature.new(network: Network, id: StationId, porthole: Porthole) -> Miniature {
   shape = Affine.of_station(network, id)
   Miniature {
-    center: shape.center,
-    zoom: 0.74 / max(shape.scale(), 0.01),
+    center: porthole.center(shape),
+    zoom: 1 / porthole.radius(shape),
     brightness: if reach.is_transient(network.links, id) { 0.0008 } else { 0.008 },
   }
 }
@@ -28,11 +29,13 @@ pub fn draw(
   edit pass: RenderPass,
   chart: Chart,
   network: Network,
+  portholes: [Porthole],
   swarm: Swarm,
   pace: Pace,
   pixel_size: F32,
 ) {
-  miniatures = gpu.Buffer.of(List.filled_by(most_stations, id => Miniature(network, id)))
+  miniatures =
+    gpu.Buffer.of(List.filled_by(most_stations, id => Miniature(network, id, portholes[id])))
   drawn = network.links
   pass.draw_points(swarm.tokens, :add, token => {
     if token.is_stranded(drawn) { return (Vec2.zero(), transparent) }

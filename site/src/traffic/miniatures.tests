@@ -40,18 +40,23 @@ fn spread_of(places: [Vec2]) -> F32 {
   max(ranges[0], ranges[1])
 }
 
+// Whether nearly all the stamps are in one spot, which is half of a frame's finest step across.
+fn is_dot(stamps: [Vec2]) -> Bool {
+  stamps[..50].any(spot => {
+    stamps.count(at => (at - spot).length() < 0.000_025) * 100 >= stamps.size * 95
+  })
+}
+
 // A stamp begins to fade at 0.95 of the disc's radius.
 fn expect_discs_show_their_parts(network: Network) {
+  fitted = portholes.fit(network)
   for id, stamps in model_stamps(network) {
     // With fewer stamps than this, the model can't tell 95% from a little more.
     if stamps.size < 1_000 or not lasting.paints(network, id) { continue }
-    miniature = Miniature(network, id)
+    miniature = Miniature(network, id, fitted[id])
     places = stamps.map(at => (at - miniature.center) * miniature.zoom)
-    shown = places.filter(at => at.length() <= 0.95)
-    expect shown.size * 100 >= stamps.size * 95
-
-    is_dot = spread_of(shown) / miniature.zoom < 0.000_05
-    expect is_dot or spread_of(shown) >= 0.5
+    expect places.count(at => at.length() <= 0.95) * 100 >= stamps.size * 95
+    expect is_dot(stamps) or spread_of(places) >= 0.5
   }
 }
 

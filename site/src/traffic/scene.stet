@@ -9,13 +9,21 @@ import ../viewport { Viewport }
 import ./chart { Chart }
 import ./fixtures
 import ./miniatures
+import ./portholes { Porthole }
 import ./streams
 
 pub const whole_chart = Viewport { reach: 104 }
 
 const backdrop = rgb(0.006, 0.0085, 0.015)
 
-pub fn draw(take frame: Frame, network: Network, swarm: Swarm, pace: Pace, time: F32) {
+pub fn draw(
+  take frame: Frame,
+  network: Network,
+  portholes: [Porthole],
+  swarm: Swarm,
+  pace: Pace,
+  time: F32,
+) {
   chart = Chart(network)
   camera = whole_chart.camera(F32(frame.width), F32(frame.height))
   pixel_size = whole_chart.pixel_size(F32(frame.width), F32(frame.height))
@@ -25,7 +33,7 @@ pub fn draw(take frame: Frame, network: Network, swarm: Swarm, pace: Pace, time:
     pass.camera = camera
     pass.fill(pixel => pixel.sample(before, pixel.uv).rgb() * 0.75)
     streams.draw_on_links(edit pass, chart, network.links, swarm, pace, time, pixel_size)
-    miniatures.draw(edit pass, chart, network, swarm, pace, pixel_size)
+    miniatures.draw(edit pass, chart, network, portholes, swarm, pace, pixel_size)
   })
 
   frame.render_to_screen(black, (edit pass) => {

@@ -1,7 +1,7 @@
 // Where the traffic ends up. That can take longer than anyone would wait, so it's worked out.
-import ../rules/lasting
-import ../rules/links { most_stations }
-import ../rules/network { Network }
+import ./rules/lasting
+import ./rules/links { most_stations }
+import ./rules/network { Network }
 
 // The chance of getting from each station to each other.
 type Chances = [[F64; most_stations]; most_stations]

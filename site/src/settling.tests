@@ -1,9 +1,9 @@
 import shading { vec2 }
-import ../affine { Affine }
-import ../assembly { Part, assemble }
-import ../browsing { split_triangle, triangle_without }
-import ../patterns { Pattern }
-import ../rules/links { Weight }
+import ./affine { Affine }
+import ./assembly { Part, assemble }
+import ./browsing { split_triangle, triangle_without }
+import ./patterns { Pattern }
+import ./rules/links { Weight }
 
 fn has_shares(network: Network, expected: [F64]) -> Bool {
   found = shares(network)
