@@ -23,7 +23,7 @@ class Files(http.server.SimpleHTTPRequestHandler):
 
 class Browser:
     def __init__(self, profile):
-        program = os.environ.get("CHROME_PATH") or shutil.which("chromium")
+        program = os.environ.get("CHROME") or os.environ.get("CHROME_PATH") or shutil.which("chromium")
         flags = [
             "--headless",
             "--no-sandbox",

@@ -44,7 +44,9 @@ fn porthole_on(stamps: [Vec2], frame: Affine) -> Porthole {
   (center, reach) = circle_round(stamps)
   (offset, usual) = (center - frame.center, radius_round(frame))
   rounding = 4e-6 * (1 + center.length())
-  if reach > rounding { return Porthole { offset, growth: (reach + rounding) / fullness / usual } }
+  if reach > rounding {
+    return Porthole { offset, growth: (reach + rounding) / fullness / usual }
+  }
 
   // A part that's smaller than a token's rounding is a dot, which is no clearer from close up. It
   // keeps its place in the frame, unless the porthole has to move to take it in.
