@@ -4,8 +4,9 @@ import test_tabs { BrowserTab, becomes_true, css, open_tab, wait }
 import ./affine { Affine }
 import ./browsing {
   address_of, brightness, chosen, counts, look_after, network_in, open_with_gpu, paint_at, stroke,
-  triangle_without, visit_with_gpu,
+  visit_with_gpu,
 }
+import ./networks { triangle_without }
 import ./patterns { Pattern }
 import ./recipe
 import ./rules/network { Network }

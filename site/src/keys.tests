@@ -1,5 +1,6 @@
 import test_tabs { BrowserTab, css, open_tab, wait }
-import ./browsing { address_of, chosen, network_in, stroke, triangle_without }
+import ./browsing { address_of, chosen, network_in, stroke }
+import ./networks { triangle_without }
 import ./patterns
 import ./recipe
 import ./rules/links { Link, StationId }

@@ -1,7 +1,7 @@
 import shading { vec2 }
 import ./affine { Affine }
 import ./assembly { Part, assemble }
-import ./browsing { split_triangle, triangle_without }
+import ./networks { split_triangle, triangle_without }
 import ./patterns { Pattern }
 import ./rules/links { Weight }
 

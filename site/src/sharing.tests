@@ -1,6 +1,7 @@
 import shading { vec2 }
 import test_tabs { BrowserTab, css, open_blank_tab, open_tab, wait }
-import ./browsing { address_of, hold, look_after, open_with_gpu, split_triangle, stroke }
+import ./browsing { address_of, hold, look_after, open_with_gpu, stroke }
+import ./networks { split_triangle }
 import ./patterns { Pattern }
 
 with test_tabs

@@ -1,6 +1,7 @@
 // Where the tokens are after an Undo, and after a station has vanished from under them.
 import test_tabs { BrowserTab, becomes_true, css, wait }
-import ./browsing { address_of, open_with_gpu, set_weights, split_triangle, visit_with_gpu }
+import ./browsing { address_of, open_with_gpu, set_weights, visit_with_gpu }
+import ./networks { split_triangle }
 
 with test_tabs
 

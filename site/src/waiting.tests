@@ -2,9 +2,9 @@
 import shading { vec2 }
 import test_tabs { BrowserTab, becomes_true, css, wait }
 import ./browsing {
-  address_of, brightness, look_after, paint_at, set_weights, split_triangle, traffic_at,
-  triangle_without, visit_with_gpu,
+  address_of, brightness, look_after, paint_at, set_weights, traffic_at, visit_with_gpu,
 }
+import ./networks { split_triangle, triangle_without }
 import ./patterns
 import ./traffic/chart { Chart }
 

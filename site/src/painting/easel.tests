@@ -1,8 +1,8 @@
 import test_tabs { BrowserTab, css, open_tab }
 import ../browsing {
-  address_of, brightness, is_inside, look_after, open_with_gpu, paint_at, set_weights,
-  split_triangle, stroke, triangle_without,
+  address_of, brightness, is_inside, look_after, open_with_gpu, paint_at, set_weights, stroke,
 }
+import ../networks { split_triangle, triangle_without }
 import ../patterns { Pattern }
 
 with test_tabs

@@ -1,9 +1,9 @@
 import test_tabs { BoundingBox, BrowserTab, css, open_tab, wait }
 import ../affine { Affine }
 import ../browsing {
-  address_of, brightness, covers, far_triangle, is_inside, look_after, paint_at, stroke,
-  triangle_without, visit_with_gpu,
+  address_of, brightness, covers, is_inside, look_after, paint_at, stroke, visit_with_gpu,
 }
+import ../networks { far_triangle, triangle_without }
 import ../patterns { Pattern }
 import ../rules/links { Link }
 import ../rules/network { Network, Station }

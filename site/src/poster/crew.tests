@@ -1,4 +1,4 @@
-import ../browsing { far_triangle }
+import ../networks { far_triangle, split_triangle }
 import ../patterns { Pattern }
 import ../swarm { Swarm }
 
@@ -33,7 +33,7 @@ fn summary(marks: [Mark]) -> List<F32> {
 
 test "a poster's tokens paint what the page's come to paint" {
   set_time_limit(5m)
-  network = each(Pattern.fern.network(), browsing.split_triangle())
+  network = each(Pattern.fern.network(), split_triangle())
   var tokens = Swarm(network)
   for _ in 0..40 { tokens.hop(network) }
   expected = summary(tokens.tokens.items().map(token => tokens.load_of(token).mark))

@@ -1,7 +1,6 @@
 import test_tabs { BoundingBox, BrowserTab, TestColor, becomes_true, css, open_tab, role, wait }
-import ../browsing {
-  address_of, brightness, is_inside, look_after, paint_at, triangle_without, visit_with_gpu,
-}
+import ../browsing { address_of, brightness, is_inside, look_after, paint_at, visit_with_gpu }
+import ../networks { triangle_without }
 import ../patterns
 import ../rules/links { StationId }
 

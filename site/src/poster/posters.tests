@@ -1,8 +1,7 @@
 // What's in the saved files. These start a program to decode them, so they need `--scripts`.
 import test_tabs { BrowserTab, TestColor, becomes_true, css, wait }
-import ../browsing {
-  address_of, brightness, far_triangle, set_weights, triangle_without, visit_with_gpu,
-}
+import ../browsing { address_of, brightness, set_weights, visit_with_gpu }
+import ../networks { far_triangle, triangle_without }
 import ../patterns { Pattern }
 import ../rules/frame { Frame, Point }
 import ../rules/network { Network, Station }

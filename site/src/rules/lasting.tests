@@ -2,7 +2,7 @@ import random
 import shading { Vec2, vec2 }
 import ../affine { Affine }
 import ../assembly { Part, assemble }
-import ../browsing { far_triangle, triangle_without }
+import ../networks { far_triangle, triangle_without }
 import ../patterns { Pattern }
 import ./links { Link }
 import ./outlook { Outlook }

@@ -3,8 +3,9 @@ import shading { Vec2, vec2 }
 import test_tabs { BrowserTab }
 import ../assembly { Part, assemble }
 import ../browsing {
-  address_of, brightness, far_triangle, look_after, network_in, stroke, traffic_at, visit_with_gpu,
+  address_of, brightness, look_after, network_in, stroke, traffic_at, visit_with_gpu,
 }
+import ../networks { far_triangle }
 import ../patterns { Pattern }
 import ../rules/lasting
 import ../rules/links { Weight }
