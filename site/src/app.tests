@@ -1,6 +1,8 @@
 import shading { vec2 }
 import test_tabs { BrowserTab, css, open_tab, wait }
-import ./browsing { brightness, look_after, open_with_gpu, paint_at, stroke, traffic_at }
+import ./browsing {
+  brightness, look_after, open_triangle, open_with_gpu, paint_at, stroke, traffic_at,
+}
 import ./patterns
 import ./rules/links { Link, StationId }
 import ./traffic/chart { Chart }
@@ -147,8 +149,7 @@ test "a picture that has been still for a while gives way to a change at once" {
 
 test "a loop is drawn by leaving a station and coming back, and a click draws nothing" {
   set_time_limit(2m)
-  tab = open_tab("/")
-  tab.click("Triangle")
+  tab = open_triangle()
   for to in 0..3 { cut(tab, 2, to) }
   expect tab.texts(css(".forecast"))
     == ["Traffic will leave A and B for good. Tokens wait at C until you draw a link out."]

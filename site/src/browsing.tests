@@ -1,7 +1,7 @@
 // Helpers for the tests that open the page. The tests' GPU is slow, so it only draws for a few
 // frames before each look.
-import shading { Vec2 }
-import test_tabs { BoundingBox, BrowserTab, TestColor, css, open_blank_tab, wait }
+import shading { Vec2, vec2 }
+import test_tabs { BoundingBox, BrowserTab, TestColor, css, open_blank_tab, open_tab, wait }
 import ./recipe
 import ./rules/network { Network }
 import ./words
@@ -22,6 +22,14 @@ pub fn visit_with_gpu(address: Str) -> BrowserTab {
   tab
 }
 
+// Opens it by its button, so that Undo has the fern to go back to.
+pub fn open_triangle(choosing: Str? = none) -> BrowserTab {
+  tab = open_tab("/")
+  tab.click("Triangle")
+  if choosing is some(station) { tab.click("Station {station}") }
+  tab
+}
+
 pub fn address_of(network: Network) -> Text { "/?network={recipe.write(network)}" }
 
 pub fn chosen(tab: BrowserTab) -> List<Text> { tab.texts(css(".station[aria-pressed=true] b")) }
@@ -31,8 +39,21 @@ pub fn network_in(tab: BrowserTab) -> Network {
   recipe.parse(text.cut('&').0) else panic("the address is damaged")
 }
 
+// The numbers on the stations' buttons.
 pub fn counts(tab: BrowserTab) -> List<Int> {
-  tab.texts(css(".count")).map(text => text.replace(",", "").to_int() else panic("{text}"))
+  tab.texts(css(".count")).map(text => {
+    count = text.replace(",", "").to_int() else panic("{text}")
+    expect text == count.with_commas()
+    count
+  })
+}
+
+// The counts a second from now, which have to account for every token.
+pub fn next_counts(tab: BrowserTab) -> List<Int> {
+  wait(1s)
+  found = counts(tab)
+  expect found.sum() == 100_000 and tab.is_visible("100,000 tokens")
+  found
 }
 
 // Types a station's weights, in the order of the stations that they lead to.
@@ -81,6 +102,22 @@ pub fn stroke(tab: BrowserTab, svg: Str, points: [Vec2]) {
   tab.pointer_up()
 }
 
+// Puts a finger at the start of each path on an <svg>, slides them to the ends, and lifts them all.
+// A finger whose path ends where it starts doesn't move.
+pub fn slide_fingers(tab: BrowserTab, svg: Str, paths: [(Vec2, Vec2)]) {
+  for k, (start, _) in paths { tab.finger_down(css(svg), start.x, start.y, finger: k + 1) }
+  for k, (start, end) in paths {
+    if end != start { tab.finger_move(css(svg), end.x, end.y, finger: k + 1) }
+  }
+
+  for finger in 1..=paths.size { tab.finger_up(finger) }
+}
+
+// The path of a finger that slides this far to the right, or else stays still.
+pub fn finger_at(x: F32, y: F32, right: F32 = 0) -> (Vec2, Vec2) {
+  (vec2(x, y), vec2(x + right, y))
+}
+
 pub fn hold(tab: BrowserTab, key: Str, repeats: Int) {
   tab.key_down(key)
   for _ in 0..repeats { tab.key_repeat(key) }
@@ -93,6 +130,9 @@ pub fn is_inside(box: BoundingBox, outer: BoundingBox) -> Bool {
     and outer.y <= box.y
     and box.y + box.height <= outer.y + outer.height
 }
+
+// The boxes round the frames, from the bottom one up.
+pub fn outlines(tab: BrowserTab) -> List<BoundingBox> { tab.bounding_boxes(css(".edge")) }
 
 // The captions and buttons that lie over the painting.
 pub fn covers(tab: BrowserTab) -> List<BoundingBox> {

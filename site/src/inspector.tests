@@ -1,13 +1,11 @@
 import test_tabs { BoundingBox, BrowserTab, css, open_blank_tab, open_tab, wait }
-import ./browsing { is_inside, open_with_gpu, set_weights, stroke }
+import ./browsing { counts, is_inside, open_with_gpu, set_weights, stroke }
 import ./patterns
 import ./traffic/chart { Chart }
 
 with test_tabs
 
-fn thousands(tab: BrowserTab) -> List<Int> {
-  tab.texts(css(".count")).map(text => ((text.replace(",", "").to_int() else -9999) + 500) / 1000)
-}
+fn in_thousands(count: Int) -> Int { (count + 500) / 1000 }
 
 test "the GPU shares tokens out by weight, and loses none when a station comes or goes" {
   set_time_limit(5m)
@@ -15,18 +13,18 @@ test "the GPU shares tokens out by weight, and loses none when a station comes o
   tab.click("Triangle")
   for from in ["A", "B", "C"] { set_weights(tab, from, [1, 3, 6]) }
   wait(5s)
-  expect thousands(tab) == [10, 30, 60]
+  expect counts(tab).map(in_thousands) == [10, 30, 60]
   expect tab.is_visible("100,000 tokens")
 
   tab.click("Remove")
   wait(1s)
-  expect thousands(tab) == [25, 75]
+  expect counts(tab).map(in_thousands) == [25, 75]
   expect tab.is_visible("100,000 tokens")
 
   tab.click("Add a station")
   set_weights(tab, "C", [0, 0, 0])
   wait(4s)
-  expect tab.texts(css(".count")) == ["0", "0", "100,000"]
+  expect counts(tab) == [0, 0, 100_000]
 }
 
 test "a station stays if its tokens have no link to leave by" {

@@ -1,17 +1,12 @@
 import test_tabs { BrowserTab, css, open_tab, wait }
-import ./browsing { address_of, chosen, network_in, stroke }
+import ./browsing { address_of, chosen, network_in, outlines, stroke }
 import ./networks { triangle_without }
 import ./patterns
-import ./recipe
 import ./rules/links { Link, StationId }
 import ./traffic/chart { Chart }
 import ./words
 
 with test_tabs
-
-fn outlines(tab: BrowserTab) -> List<(F64, F64)> {
-  tab.bounding_boxes(css(".edge")).map(box => (box.x, box.width))
-}
 
 test "a whole swipe is undone and redone in one step" {
   set_time_limit(2m)
@@ -43,7 +38,7 @@ test "keys move the chosen frame, but leave a slider its arrows" {
   tab.press_in("Color", "right")
   expect outlines(tab) == before and tab.value("Color") == "126"
   tab.press_in("Station A", "right")
-  expect outlines(tab)[0].0 > before[0].0 + 3 and outlines(tab)[1..] == before[1..]
+  expect outlines(tab)[0].x > before[0].x + 3 and outlines(tab)[1..] == before[1..]
 }
 
 test "the help explains the world, and lists the keys" {
@@ -66,9 +61,7 @@ fn open_frame(numbers: [Int]) -> BrowserTab {
 
 fn chosen_frame(tab: BrowserTab) -> List<Int> {
   wait(1s)
-  network = recipe.parse(tab.address().cut('&').0.cut('=').1 else "")
-    else panic("the address has a network")
-  frame = network.slots[1]?.frame else panic("B is still there")
+  frame = network_in(tab).slots[1]?.frame else panic("B is still there")
   [frame.center.x, frame.center.y, frame.across.x, frame.across.y, frame.down.x, frame.down.y]
 }
 

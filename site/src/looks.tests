@@ -1,6 +1,6 @@
 // How the styled parts of the page look, going by screenshots. test/looks.sh runs these.
 import test_tabs { BoundingBox, BrowserTab, TestColor, browser_only, css, open_tab, wait }
-import ./browsing { address_of, brightness }
+import ./browsing { address_of, brightness, outlines }
 import ./patterns { Pattern }
 import ./rules/links { Link }
 
@@ -53,7 +53,7 @@ test "the names and buttons of stations that will be left look dimmed beside the
 
 // The brightest pixel of each column, along a part of A's top edge that no other frame crosses.
 fn edge_of_a(tab: BrowserTab, name: Str) -> List<TestColor> {
-  edge = tab.bounding_boxes(css(".edge"))[2]
+  edge = outlines(tab)[2]
   List.filled_by(40, k => {
     column = BoundingBox { x: edge.x + 60 + F64(k), y: edge.y - 3, width: 1, height: 6 }
     pixels_in(name, column).max_by(brightness) else panic("it's out of sight")

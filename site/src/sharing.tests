@@ -1,6 +1,6 @@
 import shading { vec2 }
 import test_tabs { BrowserTab, css, open_blank_tab, open_tab, wait }
-import ./browsing { address_of, hold, look_after, open_with_gpu, stroke }
+import ./browsing { address_of, hold, look_after, open_triangle, open_with_gpu, stroke }
 import ./networks { split_triangle }
 import ./patterns { Pattern }
 
@@ -154,9 +154,7 @@ fn make(tab: BrowserTab, gesture: Gesture) {
 
 // Returns the address that a reload finds, this long after the gesture.
 fn address_after(gesture: Gesture, delay: Duration) -> Text {
-  tab = open_tab("/")
-  tab.click("Triangle")
-  tab.click("Station A")
+  tab = open_triangle(choosing: "A")
   wait(1s)
   make(tab, gesture)
   wait(delay)

@@ -1,5 +1,5 @@
 import test_tabs { BrowserTab, css, wait }
-import ./browsing { brightness, look_after, open_with_gpu, paint_at }
+import ./browsing { brightness, look_after, open_with_gpu, outlines, paint_at }
 
 with test_tabs
 
@@ -55,10 +55,10 @@ test "however long the tour has run, Undo goes to its last pattern, and then to 
   set_time_limit(20m)
   count = each(1..=5)
   tab = tour_after_edit(stay * count + 1s)
-  shown = tab.bounding_boxes(css(".edge"))
+  shown = outlines(tab)
   if count > 1 {
     tab.click("Undo")
-    expect tab.bounding_boxes(css(".edge")) != shown
+    expect outlines(tab) != shown
     expect tab.texts(css(".name")) != ["A", "C", "D"]
   }
 

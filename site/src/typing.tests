@@ -2,7 +2,7 @@
 import random
 import shading { vec2 }
 import test_tabs { BrowserTab, css, open_blank_tab, open_tab, wait }
-import ./browsing { address_of, chosen, network_in, stroke }
+import ./browsing { address_of, chosen, finger_at, network_in, slide_fingers, stroke }
 import ./patterns
 import ./rules/links { Link }
 
@@ -23,11 +23,6 @@ fn type_on_phone(text: Str) -> BrowserTab {
 // The weight from A to B, by the address.
 fn weight(tab: BrowserTab) -> Int { network_in(tab).links.exits[0][1] }
 
-fn tap_at(tab: BrowserTab, svg: Str, x: F64, y: F64) {
-  tab.finger_down(css(svg), x, y)
-  tab.finger_up()
-}
-
 test "a tap on either picture confirms a typed weight" {
   set_time_limit(2m)
 
@@ -40,7 +35,7 @@ test "a tap on either picture confirms a typed weight" {
   )
 
   tab = type_on_phone("7")
-  tap_at(tab, svg, x, y)
+  slide_fingers(tab, svg, [finger_at(F32(x), F32(y))])
   expect tab.texts(css(".weight"))[..3] == ["1", "7", "1"] and weight(tab) == 7
   expect chosen(tab).join("") == then_chosen
   tab.click("Undo")
@@ -48,9 +43,7 @@ test "a tap on either picture confirms a typed weight" {
 }
 
 fn drag_c(tab: BrowserTab) {
-  tab.finger_down(css("#easel"), -50, 43)
-  tab.finger_move(css("#easel"), -30, 20)
-  tab.finger_up()
+  slide_fingers(tab, "#easel", [(vec2(-50, 43), vec2(-30, 20))])
 }
 
 test "a typed weight, and the finger's drag that confirms it, are two steps of Undo" {
@@ -95,25 +88,19 @@ fn leave(tab: BrowserTab, way: Leaving) {
     :press_tab => tab.press("tab")
     :click_frame => stroke(tab, "#easel", [vec2(50, 43)])
     :click_station => tab.click("Station B")
-    :tap_frame => tap_at(tab, "#easel", 50, 43)
-    :tap_traffic => tap_at(tab, "#board", -95, -95)
+    :tap_frame => slide_fingers(tab, "#easel", [finger_at(50, 43)])
+    :tap_traffic => slide_fingers(tab, "#board", [finger_at(-95, -95)])
     :tap_station => tab.tap("Station B")
     :tap_add => tab.tap("Add a station")
     :drag_frame => drag_c(tab)
-    :drag_paper => slide(tab, "#easel", [(-100.0, -40.0)], 20)
-    :drag_link => slide(tab, "#board", [(-48.0, 46.0)], 96)
-    :swipe => slide(tab, "#board", [(-60.0, 0.0)], 55)
-    :pinch_painting => slide(tab, "#easel", [(-100.0, -40.0), (0.0, -43.0)], 20)
-    :pinch_traffic => slide(tab, "#board", [(-95.0, -95.0), (48.0, 46.0)], 20)
+    :drag_paper => slide_fingers(tab, "#easel", [finger_at(-100, -40, right: 20)])
+    :drag_link => slide_fingers(tab, "#board", [finger_at(-48, 46, right: 96)])
+    :swipe => slide_fingers(tab, "#board", [finger_at(-60, 0, right: 55)])
+    :pinch_painting =>
+      slide_fingers(tab, "#easel", [finger_at(-100, -40), finger_at(0, -43, right: 20)])
+    :pinch_traffic =>
+      slide_fingers(tab, "#board", [finger_at(-95, -95), finger_at(48, 46, right: 20)])
   }
-}
-
-// Puts a finger on each place, slides the last one to the right, and lifts them all.
-fn slide(tab: BrowserTab, svg: Str, places: [(F64, F64)], distance: F64) {
-  for k, (x, y) in places { tab.finger_down(css(svg), x, y, finger: k + 1) }
-  (x, y) = places[places.size - 1]
-  tab.finger_move(css(svg), x + distance, y, finger: places.size)
-  for k in 0..places.size { tab.finger_up(finger: k + 1) }
 }
 
 fn is_refused(tab: BrowserTab) -> Bool { tab.has_text(css("body"), "Weight to B: ") }

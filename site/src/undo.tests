@@ -1,23 +1,16 @@
 // What one step of Undo takes back.
 import shading { vec2 }
-import test_tabs { BrowserTab, css, open_tab, wait }
-import ./browsing { hold }
+import test_tabs { BrowserTab, css, wait }
+import ./browsing { hold, open_triangle }
 
 with test_tabs
-
-fn open_triangle() -> BrowserTab {
-  tab = open_tab("/")
-  tab.click("Triangle")
-  tab.click("Station A")
-  tab
-}
 
 fn shows_triangle(tab: BrowserTab) -> Bool { tab.attribute("Triangle", "aria-pressed") == "true" }
 
 // Undo has room for a thousand steps.
 test "holding a key for forty seconds doesn't push earlier work out of Undo" {
   set_time_limit(2m)
-  tab = open_triangle()
+  tab = open_triangle(choosing: "A")
   hold(tab, "]", 1_200)
   tab.click("Undo")
   expect shows_triangle(tab)
@@ -25,7 +18,7 @@ test "holding a key for forty seconds doesn't push earlier work out of Undo" {
 
 test "undoing a new station keeps the weight that was typed before it" {
   set_time_limit(2m)
-  tab = open_triangle()
+  tab = open_triangle(choosing: "A")
   tab.type("Weight to B", "7")
   tab.click("Add a station")
   tab.click("Undo")
@@ -51,7 +44,7 @@ fn hold_in(tab: BrowserTab, target: Str, key: Str) {
 
 test "any two gestures are two steps of Undo" {
   set_time_limit(2m)
-  tab = open_triangle()
+  tab = open_triangle(choosing: "A")
   (first, second) = (Gesture.all[each(0..Gesture.all.size)], Gesture.all[each(0..Gesture.all.size)])
   make(tab, first, "Weight to B")
   if first == :hold_surprise { tab.click("Station A") }
@@ -64,7 +57,7 @@ test "any two gestures are two steps of Undo" {
 
 test "Undo in the middle of a drag doesn't put the frame into another network" {
   set_time_limit(2m)
-  tab = open_triangle()
+  tab = open_triangle(choosing: "A")
   tab.point_at(css("#easel"), 0, -40)
   tab.pointer_down()
   tab.press("ctrl+z")
@@ -77,7 +70,7 @@ test "Undo in the middle of a drag doesn't put the frame into another network" {
 // Drags a frame or swipes across links, with a key pressed halfway. Returns the address that has
 // the result, and whether one Undo took it all back.
 fn drag_with_key(svg: Str, key: Str?) -> (Text, Bool) {
-  tab = open_triangle()
+  tab = open_triangle(choosing: "A")
   start = if svg == "#easel" { vec2(0, -40) } else { vec2(-60, -95) }
   tab.point_at(css(svg), start.x, start.y)
   tab.pointer_down()

@@ -1,8 +1,8 @@
 // What's painted when tokens wait at a station that has no link out.
 import shading { vec2 }
-import test_tabs { BrowserTab, becomes_true, css, wait }
+import test_tabs { BrowserTab, becomes_true, wait }
 import ./browsing {
-  address_of, brightness, look_after, paint_at, set_weights, traffic_at, visit_with_gpu,
+  address_of, brightness, counts, look_after, paint_at, set_weights, traffic_at, visit_with_gpu,
 }
 import ./networks { split_triangle, triangle_without }
 import ./patterns
@@ -34,7 +34,7 @@ fn light_in_c(tab: BrowserTab) -> Int {
 }
 
 fn wait_until_c_has_all(tab: BrowserTab) {
-  expect becomes_true(30s, () => tab.texts(css(".count")) == ["0", "0", "100,000"])
+  expect becomes_true(30s, () => counts(tab) == [0, 0, 100_000])
 }
 
 test "a dead end's address paints nothing, until links out bring the triangle back" {
@@ -136,7 +136,7 @@ test "a dead end's frame goes blank, and the other stations go on painting" {
   wait(1500ms)
   expect brightness(paint_at(tab, -1, 0.866)) < 30 and paint_in_c(tab) < 30
   expect brightness(paint_at(tab, 0.5, 0)) > 80
-  expect tab.texts(css(".count"))[2] == "33,333" and tab.is_visible("100,000 tokens")
+  expect counts(tab)[2] == 33_333 and tab.is_visible("100,000 tokens")
 }
 
 test "in slow motion, a new run shows the old picture at once, but not from a dead end" {

@@ -1,6 +1,7 @@
 import test_tabs { BrowserTab, css, open_tab }
 import ../browsing {
-  address_of, brightness, is_inside, look_after, open_with_gpu, paint_at, set_weights, stroke,
+  address_of, brightness, finger_at, is_inside, look_after, open_triangle, open_with_gpu, outlines,
+  paint_at, set_weights, slide_fingers, stroke,
 }
 import ../networks { split_triangle, triangle_without }
 import ../patterns { Pattern }
@@ -21,9 +22,7 @@ test "dragging a frame moves its part of the painting" {
 
 test "a frame can't be pulled out to the size of the canvas, and the page says why" {
   set_time_limit(2m)
-  tab = open_tab("/")
-  tab.click("Triangle")
-  tab.click("Station A")
+  tab = open_triangle(choosing: "A")
   before = tab.bounding_box(css(".selected .edge"))
   tab.point_at(css("#easel"), 50, -43.3)
   tab.pointer_down()
@@ -59,25 +58,9 @@ test "the frames can be hidden" {
   expect tab.count(css(".frame")) == 0
 }
 
-fn open_triangle() -> BrowserTab {
-  tab = open_tab("/")
-  tab.click("Triangle")
-  tab
-}
-
-// Puts down a finger at the start of each path, and then slides them to the ends.
-fn slide_fingers(tab: BrowserTab, paths: [(Vec2, Vec2)]) {
-  for k, (start, _) in paths {
-    tab.finger_down(css("#easel"), start.x, start.y, finger: k + 1)
-  }
-
-  for k, (_, end) in paths { tab.finger_move(css("#easel"), end.x, end.y, finger: k + 1) }
-  for finger in 1..=paths.size { tab.finger_up(finger) }
-}
-
 // Whether A's frame has this top left corner and width, in the units of the <svg>.
 fn shows_first_frame(tab: BrowserTab, corner: Vec2, width: F32) -> Bool {
-  (easel, box) = (tab.bounding_box(css("#easel")), tab.bounding_boxes(css(".edge"))[0])
+  (easel, box) = (tab.bounding_box(css("#easel")), outlines(tab)[0])
   scale = 230 / F32(min(easel.width, easel.height))
   offset = vec2(F32(box.x - easel.x - easel.width / 2), F32(box.y - easel.y - easel.height / 2))
   (offset * scale - corner).length() < 1 and (F32(box.width) * scale - width).abs() < 1
@@ -89,24 +72,24 @@ test "a pinch keeps the picture under both fingers, and moves no frame that they
   expect shows_first_frame(tab, vec2(-50, -93.3), 100)
 
   // The fingers land on C and B, and end up half again as far apart.
-  slide_fingers(tab, [(vec2(-20, 40), vec2(-20, 50)), (vec2(20, 40), vec2(40, 50))])
+  slide_fingers(tab, "#easel", [(vec2(-20, 40), vec2(-20, 50)), (vec2(20, 40), vec2(40, 50))])
   expect shows_first_frame(tab, vec2(-65, -150), 150)
   expect tab.attribute("Triangle", "aria-pressed") == "true"
 
-  slide_fingers(tab, [(vec2(-20, 50), vec2(-20, 40)), (vec2(40, 50), vec2(20, 40))])
+  slide_fingers(tab, "#easel", [(vec2(-20, 50), vec2(-20, 40)), (vec2(40, 50), vec2(20, 40))])
   expect shows_first_frame(tab, vec2(-50, -93.3), 100)
 }
 
 test "a pinch goes on when the frames under it are put away, and leaves no finger behind" {
   set_time_limit(2m)
   tab = open_triangle()
-  slide_fingers(tab, [(vec2(-10, 40), vec2(-40, 40)), (vec2(10, 40), vec2(40, 40))])
+  slide_fingers(tab, "#easel", [(vec2(-10, 40), vec2(-40, 40)), (vec2(10, 40), vec2(40, 40))])
   expect tab.count(css(".frame")) == 0
-  slide_fingers(tab, [(vec2(-40, 40), vec2(-10, 40)), (vec2(40, 40), vec2(10, 40))])
+  slide_fingers(tab, "#easel", [(vec2(-40, 40), vec2(-10, 40)), (vec2(40, 40), vec2(10, 40))])
   expect shows_first_frame(tab, vec2(-50, -93.3), 100)
 
   // One finger drags a frame again.
-  slide_fingers(tab, [(vec2(0, -40), vec2(30, -40))])
+  slide_fingers(tab, "#easel", [(vec2(0, -40), vec2(30, -40))])
   expect shows_first_frame(tab, vec2(-20, -93.3), 100)
   expect tab.attribute("Triangle", "aria-pressed") == "false"
 }
@@ -114,21 +97,19 @@ test "a pinch goes on when the frames under it are put away, and leaves no finge
 test "a pinch stops zooming out at a quarter of the size" {
   set_time_limit(2m)
   tab = open_triangle()
-  before = tab.bounding_boxes(css(".edge"))[0].width
-  slide_fingers(tab, [(vec2(-100, 0), vec2(-10, 0)), (vec2(100, 0), vec2(10, 0))])
-  expect 0.245 < tab.bounding_boxes(css(".edge"))[0].width / before < 0.255
+  before = outlines(tab)[0].width
+  slide_fingers(tab, "#easel", [(vec2(-100, 0), vec2(-10, 0)), (vec2(100, 0), vec2(10, 0))])
+  expect 0.245 < outlines(tab)[0].width / before < 0.255
   expect tab.is_disabled("Zoom out")
 }
 
 test "a tap on the paper lets go of the chosen station, but an interrupted touch doesn't" {
   set_time_limit(2m)
-  tab = open_triangle()
-  tab.click("Station A")
+  tab = open_triangle(choosing: "A")
   tab.finger_down(css("#easel"), -90, -60)
   tab.cancel_touch()
   expect tab.count(css(".frame.selected")) == 1
-  tab.finger_down(css("#easel"), -90, -60)
-  tab.finger_up()
+  slide_fingers(tab, "#easel", [finger_at(-90, -60)])
   expect tab.count(css(".frame.selected")) == 0
 }
 
@@ -139,8 +120,7 @@ fn warning(tab: BrowserTab) -> Text { tab.texts(css(".bare")).join("") }
 
 test "the painting says that it's empty, in whatever order a station's links are cut" {
   set_time_limit(2m)
-  tab = open_triangle()
-  tab.click("Station C")
+  tab = open_triangle(choosing: "C")
   order = each("ABC", "ACB", "BAC", "BCA", "CAB", "CBA")
   for to in order.chars {
     expect warning(tab) != all_wait

@@ -1,7 +1,8 @@
 import test_tabs { BoundingBox, BrowserTab, css, open_tab, wait }
 import ../affine { Affine }
 import ../browsing {
-  address_of, brightness, covers, is_inside, look_after, paint_at, stroke, visit_with_gpu,
+  address_of, brightness, covers, finger_at, is_inside, look_after, outlines, paint_at,
+  slide_fingers, stroke, visit_with_gpu,
 }
 import ../networks { far_triangle, triangle_without }
 import ../patterns { Pattern }
@@ -118,7 +119,7 @@ test "with nothing painted, Show all shows the frames, or else gives the usual v
   tab = open_at(network)
   tab.click("Show all")
   expect (sight_in(tab, network).center - vec2(1.9, 1.9)).length() < 0.01
-  expect tab.bounding_boxes(css(".edge")).all(edge => is_in_sight(tab, edge))
+  expect outlines(tab).all(edge => is_in_sight(tab, edge))
   tab.click("Frames")
   tab.click("Show all")
   tab.click("Frames")
@@ -174,15 +175,7 @@ fn make(tab: BrowserTab, move: Move) {
     :zoom_out => tab.click("Zoom out")
     :wheel => for _ in 0..3 { tab.scroll_by(css("#easel"), 0, 100) }
     :drag => stroke(tab, "#easel", [vec2(-80, -60), vec2(-70, -50), vec2(-33, -21)])
-    :pinch => {
-      for finger in [1, 2] {
-        tab.finger_down(css("#easel"), -50 * F64(finger), 0, finger: finger)
-      }
-
-      tab.finger_move(css("#easel"), -35, 0, finger: 1)
-      for finger in [1, 2] { tab.finger_up(finger) }
-    }
-
+    :pinch => slide_fingers(tab, "#easel", [finger_at(-50, 0, right: 15), finger_at(-100, 0)])
     :tap_key => tab.press("shift+left")
     :hold_key => {
       tab.key_down("shift")
@@ -191,8 +184,6 @@ fn make(tab: BrowserTab, move: Move) {
     }
   }
 }
-
-fn outlines(tab: BrowserTab) -> List<BoundingBox> { tab.bounding_boxes(css(".edge")) }
 
 test "every way of changing the view outlasts a reload that follows at once, and isn't for Undo" {
   set_time_limit(5m)

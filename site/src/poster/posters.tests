@@ -1,6 +1,6 @@
 // What's in the saved files. These start a program to decode them, so they need `--scripts`.
 import test_tabs { BrowserTab, TestColor, becomes_true, css, wait }
-import ../browsing { address_of, brightness, set_weights, visit_with_gpu }
+import ../browsing { address_of, brightness, counts, set_weights, visit_with_gpu }
 import ../networks { far_triangle, triangle_without }
 import ../patterns { Pattern }
 import ../rules/frame { Frame, Point }
@@ -165,7 +165,7 @@ test "a poster has only the lasting painting, and making or canceling one leaves
 }
 
 fn has_migrated(tab: BrowserTab) -> Bool {
-  tab.texts(css(".count"))[..3] == ["0", "0", "0"] and tab.is_visible("100,000 tokens")
+  counts(tab)[..3] == [0, 0, 0] and tab.is_visible("100,000 tokens")
 }
 
 test "a line is centered, and has nothing of a dead end beside it" {
