@@ -1,7 +1,8 @@
 import shading { vec2 }
 import test_tabs { BrowserTab, css, open_tab, wait }
 import ./browsing {
-  brightness, look_after, open_triangle, open_with_gpu, paint_at, stroke, traffic_at,
+  brightness, expect_fern_is_painted, look_after, open_triangle, open_with_gpu, paint_at, stroke,
+  traffic_at,
 }
 import ./patterns
 import ./rules/links { Link, StationId }
@@ -13,12 +14,7 @@ test "the first screen has a fern, beside the traffic that paints it" {
   set_time_limit(20m)
   tab = open_with_gpu()
   look_after(tab, 200ms)
-
-  // The leaflets are teal on the left and gold on the right, on dark paper.
-  (left, right) = (paint_at(tab, -0.3, 0.42), paint_at(tab, 0.36, 0.55))
-  expect left.b > 100 and left.b > left.r + 40
-  expect right.r > 100 and right.r > right.b + 40
-  expect brightness(paint_at(tab, -0.6, -0.6)) < 30
+  expect_fern_is_painted(tab)
 
   // A has a green rim, and a small frond inside it. Its loop is wide and busy.
   chart = Chart(patterns.fern())

@@ -92,6 +92,14 @@ fn color_in(tab: BrowserTab, canvas: Str, x: F64, y: F64) -> TestColor {
 
 pub fn brightness(color: TestColor) -> Int { max(color.r, max(color.g, color.b)) }
 
+// The fern's leaflets are teal on the left and gold on the right, on dark paper.
+pub fn expect_fern_is_painted(tab: BrowserTab) {
+  (left, right) = (paint_at(tab, -0.3, 0.42), paint_at(tab, 0.36, 0.55))
+  expect left.b > 100 and left.b > left.r + 40
+  expect right.r > 100 and right.r > right.b + 40
+  expect brightness(paint_at(tab, -0.6, -0.6)) < 30
+}
+
 // Presses at the first point of an <svg>, moves through the others, and lets go.
 pub fn stroke(tab: BrowserTab, svg: Str, points: [Vec2]) {
   for index, point in points {

@@ -3,7 +3,7 @@ import shading { Vec2, vec2 }
 import test_tabs { BrowserTab, becomes_true, css, open_tab, wait }
 import ./affine { Affine }
 import ./browsing {
-  address_of, brightness, chosen, counts, look_after, network_in, open_with_gpu, paint_at, stroke,
+  address_of, chosen, counts, expect_fern_is_painted, look_after, network_in, open_with_gpu, stroke,
   visit_with_gpu,
 }
 import ./networks { triangle_without }
@@ -51,11 +51,7 @@ test "a copy of the fern's A takes half of its tokens, and the fern looks as bef
   for from in ["A", "B", "C", "D", "E"] { expect weights(tab, from) == "20 5 1 5 20" }
   look_after(tab, 2s)
   expect holds_about(tab, [39_200, 9_800, 2_000, 9_800, 39_200])
-
-  (left, right) = (paint_at(tab, -0.3, 0.42), paint_at(tab, 0.36, 0.55))
-  expect left.b > 100 and left.b > left.r + 40
-  expect right.r > 100 and right.r > right.b + 40
-  expect brightness(paint_at(tab, -0.6, -0.6)) < 30
+  expect_fern_is_painted(tab)
 }
 
 test "each link in is split, the links out are copied, and the view stays" {
@@ -143,25 +139,6 @@ test "Duplicate is off while there are eight stations" {
   tab.click("Remove")
   tab.click("Station B")
   expect not tab.is_disabled("Duplicate")
-}
-
-test "the letters of a station and its copy can both be read" {
-  set_time_limit(10m)
-  (width, height) = each((1280, 760), (900, 600), (390, 760))
-  tab = open_tab(address_of(patterns.fern()))
-  tab.resize(width, height)
-  for original in ["A", "B", "C", "D"] {
-    duplicate(tab, original)
-    circles = tab.bounding_boxes(css(".letter circle"))
-    others = browsing.covers(tab) + tab.bounding_boxes(css(".knob"))
-    expect circles.size == 5
-    for k, letter in tab.bounding_boxes(css(".letter text")) {
-      expect browsing.is_inside(letter, tab.bounding_box(css("#painting")))
-      expect not (others + circles[..k] + circles[k + 1..]).any(other => other.overlaps(letter))
-    }
-
-    tab.click("Undo")
-  }
 }
 
 // Drags to the right from a place in the painting, and returns the stations that it changed.

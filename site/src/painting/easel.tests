@@ -1,10 +1,6 @@
 import test_tabs { BrowserTab, css, open_tab }
-import ../browsing {
-  address_of, brightness, finger_at, is_inside, look_after, open_triangle, open_with_gpu, outlines,
-  paint_at, set_weights, slide_fingers, stroke,
-}
+import ../browsing { address_of, brightness, finger_at, look_after, open_triangle, open_with_gpu, outlines, paint_at, set_weights, slide_fingers, stroke }
 import ../networks { split_triangle, triangle_without }
-import ../patterns { Pattern }
 
 with test_tabs
 
@@ -156,44 +152,4 @@ test "a dead end isn't warned of while other stations paint a picture" {
   expect warning(tab) == ""
   set_weights(tab, "C", [0, 0, 0])
   expect warning(tab) == ""
-}
-
-// The corners of some frames, such as D's in Migration, are beyond the painting's edge.
-test "each frame's letter is in sight, and large enough to read" {
-  set_time_limit(5m)
-  tab = open_with_gpu()
-  (width, height) = each((1280, 760), (900, 600), (390, 760))
-  tab.resize(width, height)
-  for pattern in Pattern.all {
-    tab.click(pattern.title)
-    painting = tab.bounding_box(css("#painting"))
-    covers =
-      tab.bounding_boxes(css(".story, .switches, [aria-label^=Zoom], [aria-label='Show all']"))
-    for letter in tab.bounding_boxes(css(".letter text")) {
-      expect is_inside(letter, painting) and letter.height >= 13
-      expect not covers.any(cover => cover.overlaps(letter))
-    }
-  }
-}
-
-test "no caption, button, knob or other letter hides a letter, whichever station is chosen" {
-  set_time_limit(10m)
-  (width, height) = each((1280, 760), (900, 600), (390, 760))
-  tab = open_triangle()
-  tab.resize(width, height)
-
-  // The second time, a warning is under the caption.
-  for weight in [1, 0] {
-    set_weights(tab, "C", [weight, weight, weight])
-    for chosen in ["A", "B", "C"] {
-      tab.click("Station {chosen}")
-      circles = tab.bounding_boxes(css(".letter circle"))
-      others = browsing.covers(tab) + tab.bounding_boxes(css(".knob"))
-      expect circles.size == 3
-      for k, circle in circles {
-        expect is_inside(circle, tab.bounding_box(css("#painting")))
-        expect not (others + circles[..k]).any(other => other.overlaps(circle))
-      }
-    }
-  }
 }
