@@ -1,11 +1,12 @@
+// The page as a whole: what it draws, and that it stands up to a lost GPU and to random use.
 import shading { vec2 }
 import test_tabs { BrowserTab, css, open_tab, wait }
 import ./browsing {
-  brightness, expect_fern_is_painted, look_after, open_triangle, open_with_gpu, paint_at, stroke,
-  traffic_at,
+  brightness, cut_in_triangle, expect_fern_is_painted, look_after, open_with_gpu, paint_at,
+  parts_painted, traffic_at,
 }
 import ./patterns
-import ./rules/links { Link, StationId }
+import ./rules/links { Link }
 import ./traffic/chart { Chart }
 
 with test_tabs
@@ -66,48 +67,18 @@ test "a browser without WebGPU is told so" {
   expect open_tab("/").is_visible("This page needs WebGPU.")
 }
 
-fn triangle_chart() -> Chart { Chart(patterns.triangle()) }
-
-fn cut(tab: BrowserTab, from: StationId, to: StationId) {
-  arc = triangle_chart().arc(Link { from, to })
-  stroke(tab, "#board", [arc.point(0.5, aside: 6), arc.point(0.5, aside: -3)])
-}
-
-// Whether the triangle has the part that the link from A to B paints, and a smaller copy of it.
-fn parts_painted(tab: BrowserTab) -> List<Bool> {
-  [paint_at(tab, 0.62, 0.213), paint_at(tab, -0.19, 0.54)].map(color => brightness(color) > 80)
-}
-
-test "a swipe cuts a link and its parts of the painting, and a drag brings them back" {
-  set_time_limit(20m)
-  tab = open_with_gpu()
-  tab.click("Triangle")
-  chart = triangle_chart()
-  (there, back) = (chart.arc(Link { from: 0, to: 1 }), chart.arc(Link { from: 1, to: 0 }))
-  cut(tab, 0, 1)
-  look_after(tab, 4s)
-  expect parts_painted(tab) == [false, false]
-  expect brightness(traffic_at(tab, there.point(0.5))) < 50
-  expect brightness(traffic_at(tab, back.point(0.5))) > 80
-
-  stroke(tab, "#board", [chart.centers[0], chart.centers[1]])
-  wait(400ms)
-  expect parts_painted(tab) == [true, true]
-  expect brightness(traffic_at(tab, there.point(0.5))) > 80
-}
-
 test "a station that traffic leaves for good is dimmed, and its corner goes dark" {
   set_time_limit(20m)
   tab = open_with_gpu()
   tab.click("Triangle")
-  cut(tab, 1, 0)
+  cut_in_triangle(tab, 1, 0)
   expect tab.count(css(".name.dimmed")) == 0
-  cut(tab, 2, 0)
+  cut_in_triangle(tab, 2, 0)
   expect tab.texts(css(".name.dimmed")) == ["A"]
   expect tab.is_visible("Traffic will leave A for good.")
 
   look_after(tab, 4s)
-  chart = triangle_chart()
+  chart = Chart(patterns.triangle())
   rims = [0, 1].map(
     id => brightness(traffic_at(tab, chart.centers[id] + vec2(0.96, -0.28) * chart.radius))
   )
@@ -138,29 +109,14 @@ test "a picture that has been still for a while gives way to a change at once" {
   tab.click("Triangle")
   look_after(tab, 5s)
   expect parts_painted(tab) == [true, true]
-  cut(tab, 0, 1)
+  cut_in_triangle(tab, 0, 1)
   wait(400ms)
   expect parts_painted(tab) == [false, false]
 }
 
-test "a loop is drawn by leaving a station and coming back, and a click draws nothing" {
-  set_time_limit(2m)
-  tab = open_triangle()
-  for to in 0..3 { cut(tab, 2, to) }
-  expect tab.texts(css(".forecast"))
-    == ["Traffic will leave A and B for good. Tokens wait at C until you draw a link out."]
-
-  station = triangle_chart().centers[2]
-  stroke(tab, "#board", [station])
-  expect tab.count(css(".weight")) == 6
-  stroke(tab, "#board", [station, station + vec2(0, 35), station])
-  expect tab.count(css(".weight")) == 7
-  expect tab.texts(css(".forecast")) == ["Traffic will leave A and B for good."]
-}
-
 // The picture in a station is grainy, so this is the mean of several pixels.
 fn light_inside_first_station(tab: BrowserTab) -> Int {
-  center = triangle_chart().centers[0]
+  center = Chart(patterns.triangle()).centers[0]
   List.filled_by(10, k => brightness(traffic_at(tab, center + vec2(1.5, F32(k - 6))))).sum() / 10
 }
 
@@ -213,19 +169,4 @@ test "after the GPU is lost, the same network is painted by all the tokens" {
 test "random clicks, keys and reloads don't break the page" {
   set_time_limit(20m)
   open_tab("/").run_random_steps(80)
-}
-
-test "Undo back to a network with a dead end leaves nothing of the fern" {
-  set_time_limit(20m)
-  tab = open_with_gpu()
-  tab.click("Triangle")
-  for to in 0..3 { cut(tab, 2, to) }
-  tab.click("Fern")
-  wait(5s)
-  tab.click("Undo")
-  look_after(tab, 2s)
-
-  // Every token ends up waiting at C. The fern's gold leaflet was outside C's frame.
-  expect brightness(paint_at(tab, 0.36, 0.55)) < 30
-  expect brightness(paint_at(tab, -0.38, 0.22)) < 30
 }

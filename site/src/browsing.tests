@@ -2,9 +2,14 @@
 // frames before each look.
 import shading { Vec2, vec2 }
 import test_tabs { BoundingBox, BrowserTab, TestColor, css, open_blank_tab, open_tab, wait }
+import ./patterns
 import ./recipe
+import ./rules/links { Link, StationId }
 import ./rules/network { Network }
+import ./traffic/chart { Chart }
 import ./words
+
+// ## Opening the page
 
 pub fn open_with_gpu(is_touring: Bool = false) -> BrowserTab {
   tab = visit_with_gpu("/")
@@ -22,6 +27,14 @@ pub fn visit_with_gpu(address: Str) -> BrowserTab {
   tab
 }
 
+// Returns once the fern's four stations all have tokens.
+pub fn open_running_fern() -> BrowserTab {
+  tab = open_with_gpu()
+  tab.set_frame_rate(4)
+  expect next_counts(tab).count(tokens => tokens > 1_000) == 4
+  tab
+}
+
 // Opens it by its button, so that Undo has the fern to go back to.
 pub fn open_triangle(choosing: Str? = none) -> BrowserTab {
   tab = open_tab("/")
@@ -31,6 +44,62 @@ pub fn open_triangle(choosing: Str? = none) -> BrowserTab {
 }
 
 pub fn address_of(network: Network) -> Text { "/?network={recipe.write(network)}" }
+
+// ## Using it
+
+// Types a station's weights, in the order of the stations that they lead to.
+pub fn set_weights(tab: BrowserTab, from: Str, weights: [Int]) {
+  tab.click("Station {from}")
+  for to, weight in weights {
+    tab.type("Weight to {words.name(to)}", "{weight}")
+    tab.press("enter")
+  }
+}
+
+// Presses at the first point of an <svg>, moves through the others, and lets go.
+pub fn stroke(tab: BrowserTab, svg: Str, points: [Vec2]) {
+  for index, point in points {
+    tab.point_at(css(svg), F64(point.x), F64(point.y))
+    if index == 0 { tab.pointer_down() }
+  }
+
+  tab.pointer_up()
+}
+
+// Swipes across one of the triangle's links.
+pub fn cut_in_triangle(tab: BrowserTab, from: StationId, to: StationId) {
+  arc = Chart(patterns.triangle()).arc(Link { from, to })
+  stroke(tab, "#board", [arc.point(0.5, aside: 6), arc.point(0.5, aside: -3)])
+}
+
+// Clicks the link from A to B, in the network that the page has.
+pub fn choose_a_to_b(tab: BrowserTab, network: Network) {
+  stroke(tab, "#board", [Chart(network).arc(Link { from: 0, to: 1 }).point(0.5)])
+}
+
+// Puts a finger at the start of each path on an <svg>, slides them to the ends, and lifts them all.
+// A finger whose path ends where it starts doesn't move.
+pub fn slide_fingers(tab: BrowserTab, svg: Str, paths: [(Vec2, Vec2)]) {
+  for k, (start, _) in paths { tab.finger_down(css(svg), start.x, start.y, finger: k + 1) }
+  for k, (start, end) in paths {
+    if end != start { tab.finger_move(css(svg), end.x, end.y, finger: k + 1) }
+  }
+
+  for finger in 1..=paths.size { tab.finger_up(finger) }
+}
+
+// The path of a finger that slides this far to the right, or else stays still.
+pub fn finger_at(x: F32, y: F32, right: F32 = 0) -> (Vec2, Vec2) {
+  (vec2(x, y), vec2(x + right, y))
+}
+
+pub fn hold(tab: BrowserTab, key: Str, repeats: Int) {
+  tab.key_down(key)
+  for _ in 0..repeats { tab.key_repeat(key) }
+  tab.key_up(key)
+}
+
+// ## Reading it
 
 pub fn chosen(tab: BrowserTab) -> List<Text> { tab.texts(css(".station[aria-pressed=true] b")) }
 
@@ -56,14 +125,23 @@ pub fn next_counts(tab: BrowserTab) -> List<Int> {
   found
 }
 
-// Types a station's weights, in the order of the stations that they lead to.
-pub fn set_weights(tab: BrowserTab, from: Str, weights: [Int]) {
-  tab.click("Station {from}")
-  for to, weight in weights {
-    tab.type("Weight to {words.name(to)}", "{weight}")
-    tab.press("enter")
-  }
+// The boxes round the frames, from the bottom one up.
+pub fn outlines(tab: BrowserTab) -> List<BoundingBox> { tab.bounding_boxes(css(".edge")) }
+
+// The captions and buttons that lie over the painting.
+pub fn covers(tab: BrowserTab) -> List<BoundingBox> {
+  boxes = tab.bounding_boxes(css(".story, .bare, .switches, [aria-label^=Zoom], [aria-label='Show all']"))
+  boxes.filter(box => box.width > 0)
 }
+
+pub fn is_inside(box: BoundingBox, outer: BoundingBox) -> Bool {
+  outer.x <= box.x
+    and box.x + box.width <= outer.x + outer.width
+    and outer.y <= box.y
+    and box.y + box.height <= outer.y + outer.height
+}
+
+// ## Looking at its pictures
 
 // The pictures don't fade while nothing is drawn, so this wipes them by resizing the window.
 pub fn look_after(tab: BrowserTab, time: Duration) {
@@ -100,51 +178,7 @@ pub fn expect_fern_is_painted(tab: BrowserTab) {
   expect brightness(paint_at(tab, -0.6, -0.6)) < 30
 }
 
-// Presses at the first point of an <svg>, moves through the others, and lets go.
-pub fn stroke(tab: BrowserTab, svg: Str, points: [Vec2]) {
-  for index, point in points {
-    tab.point_at(css(svg), F64(point.x), F64(point.y))
-    if index == 0 { tab.pointer_down() }
-  }
-
-  tab.pointer_up()
-}
-
-// Puts a finger at the start of each path on an <svg>, slides them to the ends, and lifts them all.
-// A finger whose path ends where it starts doesn't move.
-pub fn slide_fingers(tab: BrowserTab, svg: Str, paths: [(Vec2, Vec2)]) {
-  for k, (start, _) in paths { tab.finger_down(css(svg), start.x, start.y, finger: k + 1) }
-  for k, (start, end) in paths {
-    if end != start { tab.finger_move(css(svg), end.x, end.y, finger: k + 1) }
-  }
-
-  for finger in 1..=paths.size { tab.finger_up(finger) }
-}
-
-// The path of a finger that slides this far to the right, or else stays still.
-pub fn finger_at(x: F32, y: F32, right: F32 = 0) -> (Vec2, Vec2) {
-  (vec2(x, y), vec2(x + right, y))
-}
-
-pub fn hold(tab: BrowserTab, key: Str, repeats: Int) {
-  tab.key_down(key)
-  for _ in 0..repeats { tab.key_repeat(key) }
-  tab.key_up(key)
-}
-
-pub fn is_inside(box: BoundingBox, outer: BoundingBox) -> Bool {
-  outer.x <= box.x
-    and box.x + box.width <= outer.x + outer.width
-    and outer.y <= box.y
-    and box.y + box.height <= outer.y + outer.height
-}
-
-// The boxes round the frames, from the bottom one up.
-pub fn outlines(tab: BrowserTab) -> List<BoundingBox> { tab.bounding_boxes(css(".edge")) }
-
-// The captions and buttons that lie over the painting.
-pub fn covers(tab: BrowserTab) -> List<BoundingBox> {
-  boxes =
-    tab.bounding_boxes(css(".story, .bare, .switches, [aria-label^=Zoom], [aria-label='Show all']"))
-  boxes.filter(box => box.width > 0)
+// Whether the triangle has the part that the link from A to B paints, and a smaller copy of it.
+pub fn parts_painted(tab: BrowserTab) -> List<Bool> {
+  [paint_at(tab, 0.62, 0.213), paint_at(tab, -0.19, 0.54)].map(color => brightness(color) > 80)
 }

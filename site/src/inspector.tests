@@ -1,7 +1,6 @@
 import test_tabs { BoundingBox, BrowserTab, css, open_blank_tab, open_tab, wait }
-import ./browsing { counts, is_inside, open_with_gpu, set_weights, stroke }
+import ./browsing { choose_a_to_b, counts, is_inside, open_with_gpu, set_weights }
 import ./patterns
-import ./traffic/chart { Chart }
 
 with test_tabs
 
@@ -57,7 +56,7 @@ test "there's room for eight stations" {
 test "a link that's clicked can be weighted and cut" {
   set_time_limit(2m)
   tab = open_tab("/")
-  stroke(tab, "#board", [Chart(patterns.fern()).arc(Link { from: 0, to: 1 }).point(0.5)])
+  choose_a_to_b(tab, patterns.fern())
   tab.type("Weight", "9")
   expect tab.is_visible("Of the tokens that leave A, 9 in 55 go to B.")
   tab.click("Cut")

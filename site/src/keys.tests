@@ -1,34 +1,11 @@
 import test_tabs { BrowserTab, css, open_tab, wait }
-import ./browsing { address_of, chosen, network_in, outlines, stroke }
+import ./browsing { address_of, choose_a_to_b, chosen, network_in, outlines }
 import ./networks { triangle_without }
 import ./patterns
-import ./rules/links { Link, StationId }
-import ./traffic/chart { Chart }
+import ./rules/links { StationId }
 import ./words
 
 with test_tabs
-
-test "a whole swipe is undone and redone in one step" {
-  set_time_limit(2m)
-  tab = open_tab("/")
-  expect tab.is_disabled("Undo")
-  stroke(tab, "#board", [vec2(0, -95), vec2(0, -55), vec2(0, -35)])
-  expect tab.count(css(".weight")) == 14
-  tab.press("ctrl+z")
-  expect tab.count(css(".weight")) == 16 and tab.is_disabled("Undo")
-  tab.click("Redo")
-  expect tab.count(css(".weight")) == 14 and tab.is_disabled("Redo")
-}
-
-test "opening a pattern can be undone" {
-  set_time_limit(2m)
-  tab = open_tab("/")
-  tab.click("Station B")
-  tab.press("delete")
-  tab.click("Dragon")
-  tab.click("Undo")
-  expect tab.texts(css(".name")) == ["A", "C", "D"]
-}
 
 test "keys move the chosen frame, but leave a slider its arrows" {
   set_time_limit(2m)
@@ -132,19 +109,6 @@ test "keys flip the switches, and open the help" {
   expect tab.is_visible("How it works")
 }
 
-test "keys make up a pattern, and undo and redo that" {
-  set_time_limit(2m)
-  tab = open_tab("/")
-  fern = tab.texts(css(".weight"))
-  tab.press("n")
-  surprise = tab.texts(css(".weight"))
-  expect surprise != fern
-  tab.press("ctrl+z")
-  expect tab.texts(css(".weight")) == fern
-  tab.press("ctrl+shift+z")
-  expect tab.texts(css(".weight")) == surprise
-}
-
 test "Delete cuts the chosen link, but leaves a station alone while its weight is being typed" {
   set_time_limit(2m)
   tab = open_tab("/")
@@ -153,7 +117,7 @@ test "Delete cuts the chosen link, but leaves a station alone while its weight i
   tab.type("Weight to B", "5")
   expect tab.count(css(".name")) == 4
 
-  stroke(tab, "#board", [Chart(patterns.fern()).arc(Link { from: 0, to: 1 }).point(0.5)])
+  choose_a_to_b(tab, patterns.fern())
   tab.press("delete")
   expect tab.texts(css(".weight"))[..4] == ["40", "1", "5", "40"]
 }
@@ -264,11 +228,7 @@ fn open_panel(panel: Panel) -> BrowserTab {
   }
 
   tab = open_tab(address_of(network))
-  if panel == :of_link {
-    stroke(tab, "#board", [Chart(network).arc(Link { from: 0, to: 1 }).point(0.5)])
-  } else {
-    tab.click("Station A")
-  }
+  if panel == :of_link { choose_a_to_b(tab, network) } else { tab.click("Station A") }
 
   tab
 }

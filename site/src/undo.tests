@@ -1,11 +1,52 @@
-// What one step of Undo takes back.
+// Undo and Redo. typing.tests has what their keys do in a weight's field.
 import shading { vec2 }
-import test_tabs { BrowserTab, css, wait }
-import ./browsing { hold, open_triangle }
+import test_tabs { BrowserTab, becomes_true, css, open_tab, wait }
+import ./browsing {
+  address_of, brightness, counts, cut_in_triangle, hold, look_after, next_counts, open_running_fern,
+  open_triangle, open_with_gpu, paint_at, set_weights, stroke, visit_with_gpu,
+}
+import ./networks { split_triangle }
 
 with test_tabs
 
 fn shows_triangle(tab: BrowserTab) -> Bool { tab.attribute("Triangle", "aria-pressed") == "true" }
+
+// ## What one step takes back
+
+test "a whole swipe is undone and redone in one step" {
+  set_time_limit(2m)
+  tab = open_tab("/")
+  expect tab.is_disabled("Undo")
+  stroke(tab, "#board", [vec2(0, -95), vec2(0, -55), vec2(0, -35)])
+  expect tab.count(css(".weight")) == 14
+  tab.press("ctrl+z")
+  expect tab.count(css(".weight")) == 16 and tab.is_disabled("Undo")
+  tab.click("Redo")
+  expect tab.count(css(".weight")) == 14 and tab.is_disabled("Redo")
+}
+
+test "opening a pattern can be undone" {
+  set_time_limit(2m)
+  tab = open_tab("/")
+  tab.click("Station B")
+  tab.press("delete")
+  tab.click("Dragon")
+  tab.click("Undo")
+  expect tab.texts(css(".name")) == ["A", "C", "D"]
+}
+
+test "keys make up a pattern, and undo and redo that" {
+  set_time_limit(2m)
+  tab = open_tab("/")
+  fern = tab.texts(css(".weight"))
+  tab.press("n")
+  surprise = tab.texts(css(".weight"))
+  expect surprise != fern
+  tab.press("ctrl+z")
+  expect tab.texts(css(".weight")) == fern
+  tab.press("ctrl+shift+z")
+  expect tab.texts(css(".weight")) == surprise
+}
 
 // Undo has room for a thousand steps.
 test "holding a key for forty seconds doesn't push earlier work out of Undo" {
@@ -91,4 +132,70 @@ test "no key changes what a drag does, or splits it into two steps" {
   svg = each("#easel", "#board")
   (plain, _) = drag_with_key(svg, none)
   for key in ["ctrl+z", "n", "delete", "]", "x"] { expect drag_with_key(svg, key) == (plain, true) }
+}
+
+// ## Where the tokens are afterward
+
+test "undoing a new station loses none of its tokens" {
+  set_time_limit(5m)
+  tab = open_running_fern()
+  tab.click("Add a station")
+  expect next_counts(tab)[4] > 1_000
+  tab.click("Undo")
+  expect next_counts(tab).size == 4
+}
+
+test "redoing a removal loses no tokens" {
+  set_time_limit(5m)
+  tab = open_running_fern()
+  tab.click("Station B")
+  tab.click("Remove")
+  tab.click("Undo")
+  expect next_counts(tab)[1] > 5_000
+  tab.click("Redo")
+  expect next_counts(tab).size == 3
+}
+
+test "undoing and redoing a nudge and a weight leaves drained stations empty" {
+  set_time_limit(5m)
+  tab = open_with_gpu()
+  tab.click("Migration")
+  tab.click("Station C")
+  tab.type("Weight to D", "99")
+  tab.press("enter")
+  expect becomes_true(30s, () => counts(tab)[..3] == [0, 0, 0])
+
+  tab.click("Station D")
+  tab.press("left")
+  for (button, weight) in [("Undo", "99"), ("Undo", "1"), ("Redo", "99"), ("Redo", "99")] {
+    tab.click(button)
+    expect next_counts(tab)[..3] == [0, 0, 0]
+    expect tab.texts(css(".weight"))[9] == weight
+  }
+}
+
+test "undoing a new link starts a new run" {
+  set_time_limit(5m)
+  tab = visit_with_gpu(address_of(split_triangle()))
+  expect next_counts(tab)[2] == 33_333
+  set_weights(tab, "A", [1, 1, 1])
+  expect becomes_true(30s, () => counts(tab)[2] == 100_000)
+  tab.click("Undo")
+  census = next_counts(tab)
+  expect census[2] == 33_333 and census[0] + census[1] == 66_667
+}
+
+test "Undo back to a network with a dead end leaves nothing of the fern" {
+  set_time_limit(20m)
+  tab = open_with_gpu()
+  tab.click("Triangle")
+  for to in 0..3 { cut_in_triangle(tab, 2, to) }
+  tab.click("Fern")
+  wait(5s)
+  tab.click("Undo")
+  look_after(tab, 2s)
+
+  // Every token ends up waiting at C. The fern's gold leaflet was outside C's frame.
+  expect brightness(paint_at(tab, 0.36, 0.55)) < 30
+  expect brightness(paint_at(tab, -0.38, 0.22)) < 30
 }

@@ -1,5 +1,8 @@
 import test_tabs { BrowserTab, css, open_tab }
-import ../browsing { address_of, brightness, finger_at, look_after, open_triangle, open_with_gpu, outlines, paint_at, set_weights, slide_fingers, stroke }
+import ../browsing {
+  address_of, brightness, finger_at, look_after, open_triangle, open_with_gpu, outlines, paint_at,
+  set_weights, slide_fingers, stroke,
+}
 import ../networks { split_triangle, triangle_without }
 
 with test_tabs

@@ -1,9 +1,49 @@
 import shading { vec2 }
-import test_tabs { css, open_tab }
-import ../browsing { finger_at, slide_fingers }
+import test_tabs { css, open_tab, wait }
+import ../browsing {
+  brightness, cut_in_triangle, finger_at, look_after, open_triangle, open_with_gpu, parts_painted,
+  slide_fingers, stroke, traffic_at,
+}
 import ../patterns { Pattern }
 
 with test_tabs
+
+// ## With a mouse
+
+test "a swipe cuts a link and its parts of the painting, and a drag brings them back" {
+  set_time_limit(20m)
+  tab = open_with_gpu()
+  tab.click("Triangle")
+  chart = Chart(patterns.triangle())
+  (there, back) = (chart.arc(Link { from: 0, to: 1 }), chart.arc(Link { from: 1, to: 0 }))
+  cut_in_triangle(tab, 0, 1)
+  look_after(tab, 4s)
+  expect parts_painted(tab) == [false, false]
+  expect brightness(traffic_at(tab, there.point(0.5))) < 50
+  expect brightness(traffic_at(tab, back.point(0.5))) > 80
+
+  stroke(tab, "#board", [chart.centers[0], chart.centers[1]])
+  wait(400ms)
+  expect parts_painted(tab) == [true, true]
+  expect brightness(traffic_at(tab, there.point(0.5))) > 80
+}
+
+test "a loop is drawn by leaving a station and coming back, and a click draws nothing" {
+  set_time_limit(2m)
+  tab = open_triangle()
+  for to in 0..3 { cut_in_triangle(tab, 2, to) }
+  expect tab.texts(css(".forecast"))
+    == ["Traffic will leave A and B for good. Tokens wait at C until you draw a link out."]
+
+  station = Chart(patterns.triangle()).centers[2]
+  stroke(tab, "#board", [station])
+  expect tab.count(css(".weight")) == 6
+  stroke(tab, "#board", [station, station + vec2(0, 35), station])
+  expect tab.count(css(".weight")) == 7
+  expect tab.texts(css(".forecast")) == ["Traffic will leave A and B for good."]
+}
+
+// ## With fingers
 
 test "a second finger doesn't cut the links between the two" {
   set_time_limit(2m)
