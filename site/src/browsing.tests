@@ -11,6 +11,12 @@ import ./words
 
 // ## Opening the page
 
+pub fn open_at(network: Network, width: Int = 1280, height: Int = 760) -> BrowserTab {
+  tab = open_tab(address_of(network))
+  tab.resize(width, height)
+  tab
+}
+
 pub fn open_with_gpu(is_touring: Bool = false) -> BrowserTab {
   tab = visit_with_gpu("/")
   if not is_touring { tab.click("Tour") }
@@ -102,6 +108,12 @@ pub fn hold(tab: BrowserTab, key: Str, repeats: Int) {
 // ## Reading it
 
 pub fn chosen(tab: BrowserTab) -> List<Text> { tab.texts(css(".station[aria-pressed=true] b")) }
+
+// Chooses a station, and reads its fields.
+pub fn weights_from(tab: BrowserTab, from: Str) -> Text {
+  tab.click("Station {from}")
+  tab.texts(css(".station b")).map(to => tab.value("Weight to {to}")).join(" ")
+}
 
 pub fn network_in(tab: BrowserTab) -> Network {
   text = tab.address().cut('=').1 else panic("the address has no network")

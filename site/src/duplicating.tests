@@ -4,7 +4,7 @@ import test_tabs { BrowserTab, becomes_true, css, open_tab, wait }
 import ./affine { Affine }
 import ./browsing {
   address_of, chosen, counts, expect_fern_is_painted, look_after, network_in, open_with_gpu, stroke,
-  visit_with_gpu,
+  visit_with_gpu, weights_from,
 }
 import ./networks { triangle_without }
 import ./patterns { Pattern }
@@ -27,12 +27,6 @@ fn duplicate(tab: BrowserTab, station: Str) {
   tab.click("Duplicate")
 }
 
-// Chooses a station, and reads its fields.
-fn weights(tab: BrowserTab, from: Str) -> Text {
-  tab.click("Station {from}")
-  tab.texts(css(".station b")).map(to => tab.value("Weight to {to}")).join(" ")
-}
-
 fn holds_about(tab: BrowserTab, expected: [Int]) -> Bool {
   found = counts(tab)
   found.size == expected.size
@@ -48,7 +42,7 @@ test "a copy of the fern's A takes half of its tokens, and the fern looks as bef
   duplicate(tab, "A")
   expect chosen(tab) == ["E"]
   expect network_in(tab).slots[4] == patterns.fern().slots[0]
-  for from in ["A", "B", "C", "D", "E"] { expect weights(tab, from) == "20 5 1 5 20" }
+  for from in ["A", "B", "C", "D", "E"] { expect weights_from(tab, from) == "20 5 1 5 20" }
   look_after(tab, 2s)
   expect holds_about(tab, [39_200, 9_800, 2_000, 9_800, 39_200])
   expect_fern_is_painted(tab)
@@ -61,7 +55,7 @@ test "each link in is split, the links out are copied, and the view stays" {
   sight = tab.address().cut('&').1 else panic("the view isn't the usual one")
   duplicate(tab, "B")
   expect tab.address().ends_with("&{sight}")
-  expect ["A", "B", "C", "D"].map(from => weights(tab, from))
+  expect ["A", "B", "C", "D"].map(from => weights_from(tab, from))
     == ["2 3 0 3", "0 0 4 0", "8 1 0 1", "0 0 4 0"]
   wait(3s)
   expect holds_about(tab, [34_800, 16_300, 32_600, 16_300])
@@ -74,7 +68,7 @@ test "the copy takes the first free letter" {
   tab.click("Remove")
   duplicate(tab, "C")
   expect chosen(tab) == ["A"]
-  expect ["A", "B", "C"].map(from => weights(tab, from)) == ["0 2 0", "2 0 2", "0 2 0"]
+  expect ["A", "B", "C"].map(from => weights_from(tab, from)) == ["0 2 0", "2 0 2", "0 2 0"]
 }
 
 test "the copy of a drained station is dimmed, and no new run fills either" {
@@ -85,7 +79,7 @@ test "the copy of a drained station is dimmed, and no new run fills either" {
   // In slow motion, tokens that were dealt afresh would take many seconds to drain.
   tab.click("Slow motion")
   duplicate(tab, "A")
-  expect weights(tab, "A") == "1 2 0 1" and weights(tab, "D") == "1 2 0 1"
+  expect weights_from(tab, "A") == "1 2 0 1" and weights_from(tab, "D") == "1 2 0 1"
   expect tab.texts(css(".station.dimmed b")) == ["A", "D"]
   expect tab.is_visible("Traffic will leave A and D for good.")
   for _ in 0..4 {
@@ -108,10 +102,10 @@ test "the page says so if weights are rounded, and only then" {
   set_time_limit(2m)
   tab = open_tab(address_of(patterns.triangle()))
   duplicate(tab, "A")
-  expect weights(tab, "B") == "1 2 2 1" and not tab.is_visible(rounded)
+  expect weights_from(tab, "B") == "1 2 2 1" and not tab.is_visible(rounded)
   tab.click("Migration")
   duplicate(tab, "A")
-  expect weights(tab, "C") == "49 98 98 1 0 49" and tab.is_visible(rounded)
+  expect weights_from(tab, "C") == "49 98 98 1 0 49" and tab.is_visible(rounded)
 }
 
 test "duplicating is a step of Undo by itself, whether it's clicked or pressed with a key" {
@@ -128,7 +122,7 @@ test "duplicating is a step of Undo by itself, whether it's clicked or pressed w
   tab.click("Undo")
   expect network_in(tab) == duplicated
   tab.click("Undo")
-  expect weights(tab, "A") == "40 7 1 5"
+  expect weights_from(tab, "A") == "40 7 1 5"
 }
 
 test "Duplicate is off while there are eight stations" {
@@ -161,7 +155,7 @@ test "a drag moves just the copy, and Undo, Redo and a reload go a step at a tim
   expect network_in(tab) == patterns.fern()
   tab.click("Redo")
   tab.reload()
-  expect network_in(tab) == duplicated and weights(tab, "E") == "20 5 1 5 20"
+  expect network_in(tab) == duplicated and weights_from(tab, "E") == "20 5 1 5 20"
 }
 
 test "a drag moves whichever of the two is chosen, even if one has been turned or mirrored" {

@@ -2,10 +2,12 @@
 import shading { vec2 }
 import test_tabs { BrowserTab, becomes_true, css, open_tab, wait }
 import ./browsing {
-  address_of, brightness, counts, cut_in_triangle, hold, look_after, next_counts, open_running_fern,
-  open_triangle, open_with_gpu, paint_at, set_weights, stroke, visit_with_gpu,
+  address_of, brightness, choose_a_to_b, chosen, counts, cut_in_triangle, hold, look_after,
+  network_in, next_counts, open_at, open_running_fern, open_triangle, open_with_gpu, paint_at,
+  set_weights, stroke, visit_with_gpu,
 }
 import ./networks { split_triangle }
+import ./patterns
 
 with test_tabs
 
@@ -132,6 +134,45 @@ test "no key changes what a drag does, or splits it into two steps" {
   svg = each("#easel", "#board")
   (plain, _) = drag_with_key(svg, none)
   for key in ["ctrl+z", "n", "delete", "]", "x"] { expect drag_with_key(svg, key) == (plain, true) }
+}
+
+// ## What's chosen afterward
+
+// The weight from A to B and A's hue, by the address, and then the station that's chosen.
+fn weight_hue_and_choice(tab: BrowserTab) -> (Int, Int?, Text) {
+  network = network_in(tab)
+  (network.links.exits[0][1], network.slots[0]?.hue, chosen(tab).join(""))
+}
+
+test "a station stays chosen through an Undo or Redo of a weight, but not of a color" {
+  set_time_limit(2m)
+  tab = open_at(patterns.fern())
+  tab.click("Station A")
+  tab.type("Weight to B", "9")
+  tab.press("enter")
+  tab.press_in("Color", "right")
+  expect weight_hue_and_choice(tab) == (9, 126, "A")
+  tab.click("Undo")
+  expect weight_hue_and_choice(tab) == (9, 125, "")
+  tab.click("Station B")
+  tab.click("Undo")
+  expect weight_hue_and_choice(tab) == (5, 125, "B")
+  tab.click("Redo")
+  expect weight_hue_and_choice(tab) == (9, 125, "B")
+  tab.click("Redo")
+  expect weight_hue_and_choice(tab) == (9, 126, "")
+}
+
+test "a link doesn't stay chosen through an Undo of its weight" {
+  set_time_limit(2m)
+  tab = open_at(patterns.fern())
+  choose_a_to_b(tab, patterns.fern())
+  tab.press_in("Weight", "right")
+  expect tab.is_visible("Of the tokens that leave A, 6 in 52 go to B.")
+  expect tab.count(css("#board .selected path")) == 1
+  tab.click("Undo")
+  expect network_in(tab) == patterns.fern() and tab.count(css("#board .selected path")) == 0
+  expect tab.has_text(css(".controls"), "Drag from one station to another to draw a link")
 }
 
 // ## Where the tokens are afterward

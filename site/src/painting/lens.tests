@@ -1,7 +1,7 @@
 import test_tabs { BoundingBox, BrowserTab, css, open_tab, wait }
 import ../affine { Affine }
 import ../browsing {
-  address_of, brightness, covers, finger_at, is_inside, look_after, outlines, paint_at,
+  address_of, brightness, covers, finger_at, is_inside, look_after, open_at, outlines, paint_at,
   slide_fingers, stroke, visit_with_gpu,
 }
 import ../networks { far_triangle, triangle_without }
@@ -10,12 +10,6 @@ import ../rules/links { Link }
 import ../rules/network { Network, Station }
 
 with test_tabs
-
-fn open_at(network: Network, width: Int = 1280, height: Int = 760) -> BrowserTab {
-  tab = open_tab(address_of(network))
-  tab.resize(width, height)
-  tab
-}
 
 // Works out the view from where the largest frame is drawn.
 fn sight_in(tab: BrowserTab, network: Network) -> Viewport {
@@ -162,6 +156,24 @@ test "a view that an edit has left beyond the limits doesn't jump at the next pa
     all.center.y,
     all.reach,
   )
+}
+
+test "zooming in puts the frames away and stops at the fifth click, and Show all comes back" {
+  set_time_limit(2m)
+  tab = open_at(patterns.triangle())
+  tab.click("Zoom in")
+  expect tab.count(css(".frame")) == 0 and tab.address().ends_with("&view=0_0_0.575r")
+  expect tab.texts(css(".story"))
+    == ["Few tokens land this close up, so give the picture a moment to fill in."]
+
+  for _ in 0..4 {
+    expect not tab.is_disabled("Zoom in")
+    tab.click("Zoom in")
+  }
+
+  expect tab.address().ends_with("&view=0_0_0.0359375r") and tab.is_disabled("Zoom in")
+  tab.click("Show all")
+  expect tab.count(css(".frame")) == 3 and tab.texts(css(".story")) == [Pattern.triangle.caption]
 }
 
 // ## In the address

@@ -1,7 +1,5 @@
-import test_tabs { BrowserTab, css, open_tab }
-import ../browsing {
-  address_of, chosen, covers, is_inside, open_triangle, open_with_gpu, set_weights,
-}
+import test_tabs { BrowserTab, css }
+import ../browsing { chosen, covers, is_inside, open_at, open_triangle, open_with_gpu, set_weights }
 import ../patterns { Pattern }
 
 with test_tabs
@@ -51,8 +49,7 @@ test "no caption, button, knob or other letter hides a letter, whichever station
 test "the letters of a station and its copy can both be read" {
   set_time_limit(10m)
   (width, height) = each((1280, 760), (900, 600), (390, 760))
-  tab = open_tab(address_of(patterns.fern()))
-  tab.resize(width, height)
+  tab = open_at(patterns.fern(), width, height)
   for original in ["A", "B", "C", "D"] {
     tab.click("Station {original}")
     tab.click("Duplicate")

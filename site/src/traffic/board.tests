@@ -1,8 +1,8 @@
 import shading { vec2 }
-import test_tabs { css, open_tab, wait }
+import test_tabs { BrowserTab, css, open_tab, wait }
 import ../browsing {
-  brightness, cut_in_triangle, finger_at, look_after, open_triangle, open_with_gpu, parts_painted,
-  slide_fingers, stroke, traffic_at,
+  brightness, chosen, cut_in_triangle, finger_at, look_after, network_in, open_at, open_triangle,
+  open_with_gpu, parts_painted, set_weights, slide_fingers, stroke, traffic_at,
 }
 import ../patterns { Pattern }
 
@@ -41,6 +41,52 @@ test "a loop is drawn by leaving a station and coming back, and a click draws no
   stroke(tab, "#board", [station, station + vec2(0, 35), station])
   expect tab.count(css(".weight")) == 7
   expect tab.texts(css(".forecast")) == ["Traffic will leave A and B for good."]
+}
+
+fn drag_in_fern(tab: BrowserTab, from: StationId, to: StationId) {
+  centers = Chart(patterns.fern()).centers
+  stroke(tab, "#board", [centers[from], centers[to]])
+}
+
+test "a new link is as light as the lightest into its station, and one that's there is just chosen" {
+  set_time_limit(2m)
+  tab = open_at(patterns.fern())
+  set_weights(tab, "A", [40, 0])
+  set_weights(tab, "C", [40, 3])
+  drag_in_fern(tab, 0, 1)
+  expect tab.is_visible("Of the tokens that leave A, 3 in 49 go to B.")
+  expect tab.count(css("#board .selected path")) == 1
+  drag_in_fern(tab, 3, 1)
+  expect tab.is_visible("Of the tokens that leave D, 5 in 51 go to B.")
+}
+
+test "the only link into a station is drawn with a weight of 1" {
+  set_time_limit(2m)
+  tab = open_at(patterns.fern())
+  for from in ["A", "B", "C", "D"] { set_weights(tab, from, [40, 0]) }
+  drag_in_fern(tab, 0, 1)
+  expect tab.is_visible("Of the tokens that leave A, 1 in 47 go to B.")
+}
+
+test "of more than sixteen links, only the chosen station's have their weights written" {
+  set_time_limit(2m)
+  tab = open_at(patterns.fern())
+  tab.click("Add a station")
+  expect network_in(tab).links.drawn().size == 25
+  expect tab.texts(css(".weight")) == ["40", "5", "1", "5", "2"]
+
+  // Every station has those weights, so it's their places that show whose they are.
+  chart = Chart(network_in(tab))
+  for to in 0..5 {
+    at = chart.label_place(Link { from: 4, to })
+    expect tab.count(css(".weight[x='{at.x}'][y='{at.y}']")) == 1
+  }
+
+  stroke(tab, "#board", [vec2(-95, -95)])
+  expect chosen(tab) == [] and tab.count(css("#board .selected > *")) == 0
+  expect tab.count(css(".weight")) == 0
+  tab.click("Undo")
+  expect tab.texts(css(".weight")) == List<Text>.filled_by(16, k => ["40", "5", "1", "5"][k % 4])
 }
 
 // ## With fingers
