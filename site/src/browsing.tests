@@ -142,7 +142,8 @@ pub fn outlines(tab: BrowserTab) -> List<BoundingBox> { tab.bounding_boxes(css("
 
 // The captions and buttons that lie over the painting.
 pub fn covers(tab: BrowserTab) -> List<BoundingBox> {
-  boxes = tab.bounding_boxes(css(".story, .bare, .switches, [aria-label^=Zoom], [aria-label='Show all']"))
+  boxes =
+    tab.bounding_boxes(css(".story, .bare, .switches, [aria-label^=Zoom], [aria-label='Show all']"))
   boxes.filter(box => box.width > 0)
 }
 

@@ -8,7 +8,7 @@
   border-top: 1px solid var(--border);
   font-size: 0.875rem;
 }
-.counts, .summary, .controls, .weights, label { display: flex; align-items: center; }
+.counts, .summary, .controls, label { display: flex; align-items: center; }
 
 /* What doesn't fit scrolls. A scroll bar may be hidden, so an edge glows while there's more beyond
    it. The first two layers move with the content, and cover the glows at its ends. */
@@ -42,9 +42,6 @@
 .controls b { color: var(--foreground); font-weight: 600; }
 label { gap: 0.35rem; }
 input[type="range"] { width: 14rem; }
-.weights { flex-basis: 100%; flex-wrap: wrap; gap: 0.25rem 0.4rem; }
-.weights label { gap: 0.2rem; line-height: 1; }
-.weights input { width: 2.75rem; min-height: 0; height: 1.75rem; padding: 0 0 0 0.3rem; }
 .actions { display: flex; gap: 0.375rem; }
 
 /* The slider gives way, so that the buttons stay in its row. */
@@ -59,13 +56,8 @@ input[type="range"] { width: 14rem; }
   background: oklch(0.76 0.17 var(--hue));
 }
 
-/* With each letter above its field, eight weights still fit in a row. */
 @container (max-width: 37rem) {
   .summary { flex-direction: column; align-items: end; }
-  .weights { align-items: end; gap: 0.25rem 2px; }
-  .weights > span { margin-right: 0.2rem; line-height: 1.75rem; }
-  .weights label { flex: 1 0 2.25rem; flex-direction: column; gap: 0; max-width: 3rem; }
-  .weights input { width: 100%; }
 }
 
 @media (max-width: 700px), (max-height: 560px) {

@@ -1,12 +1,12 @@
 // The panel under the traffic: where the tokens are, and the controls for whatever is chosen.
 import browser
 import icons { Icon }
-import ./keys
-import ./rules/links { Link, StationId, Weight }
+import ./rules/links { Link, StationId }
 import ./rules/network { Station }
 import ./rules/reach
 import ./stage
 import ./studio
+import ./weights { Weights }
 import ./words { name }
 
 pub view Inspector() {
@@ -122,85 +122,4 @@ view StationControls(id: StationId, station: Station) {
       <Icon name={icons.trash_2}/>"Remove"
     </button>
   </div>
-}
-
-view Weights(from: StationId) {
-  // Counting this up replaces the fields with fresh ones.
-  var edition = 0
-
-  // A mouse's press confirms what was typed, but a finger's doesn't. This captures the press, since
-  // what a picture does with it may remove the field.
-  task confirm_on_touch {
-    window.on_pointerdown(event => {
-      is_on_picture = event.target?.as<Element>()?.closest(".picture") is not none
-      if event.pointer_type != "mouse" and is_on_picture { leave_field() }
-    }, capture: true)
-  }
-
-  // Stet says why it refused a text once the field is removed, but not if code only blurs it.
-  action leave_field() {
-    skip if running
-
-    field = document.query_selector(".weights :focus") else return
-    Window.report_change(field.id)
-    await next_draw()
-    @edition += 1
-  }
-
-  <div class="weights" key={@edition}>
-    <span class="muted">"Weights to"</span>
-    for to in studio.network.ids() {
-      <label>{name(to)}<WeightField link={Link { from, to }}/></label>
-    }
-  </div>
-}
-
-view WeightField(link: Link) {
-  live weight = studio.network.links.weight(link)
-
-  // What's typed can be the same as the weight, so the text alone doesn't tell.
-  var has_typed = false
-
-  fn follow(field: HTMLInputElement) {
-    // The browser has its own history of the field, which knows nothing of the network's.
-    field.on_beforeinput(event => {
-      if event.input_type.starts_with("history") { event.prevent_default() }
-    })
-
-    field.on_input(event => @has_typed = event.as<InputEvent>() is not none)
-    field.on_change(_ => @has_typed = false)
-    field.on_blur(_ => @has_typed = false)
-  }
-
-  // While there's typing to take back or to keep, the page doesn't hear Undo and Redo.
-  fn press(event: KeyEvent) {
-    if event.key == "Enter" { @has_typed = false }
-    key = keys.undo_or_redo(event) else return
-    field = field_of(event) else return
-    if not @has_typed and field.value.to_int() == @weight { return }
-    event.prevent_default()
-    event.stop_propagation()
-    if key == :undo { take_back_typing(field) }
-  }
-
-  // Until it's blurred, the browser goes on comparing the field with its text before the typing.
-  fn take_back_typing(field: HTMLInputElement) {
-    field.value = "{@weight}"
-    field.blur()
-    field.focus()
-  }
-
-  <input
-    id="weight-{link.to}"
-    type="number"
-    min="0"
-    max={links.heaviest}
-    aria-label="Weight to {name(link.to)}"
-    value={@weight}
-    on.mount={follow(element)}
-    on.keydown={press(event)}
-    on.change={studio.set_weight(link, value)}
-    // A click elsewhere confirms the weight, but only after that click's gesture has begun.
-    on.blur={studio.checkpoint()}
-  />
 }

@@ -1,4 +1,4 @@
-// Undo and Redo. typing.tests has what their keys do in a weight's field.
+// Undo and Redo. weights.tests has what their keys do in a weight's field.
 import shading { vec2 }
 import test_tabs { BrowserTab, becomes_true, css, open_tab, wait }
 import ./browsing {
