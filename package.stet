@@ -14,4 +14,7 @@ limits site
   // Orders that anyone else took would never reach the tokens.
   only site/src/stage may use site/src/studio.hand_over
 
+  // Where a step of Undo begins is decided in one place.
+  only site/src/app may use site/src/studio.checkpoint
+
 ui site/

@@ -12,6 +12,7 @@ import ./studio
 import ./toolbar { Toolbar }
 import ./tour
 import ./traffic/board { Board }
+import ./weights
 
 // No other edit deals the tokens afresh.
 claim never uses Draft.new except [studio.open, studio.begin_with, Draft.restore]
@@ -29,29 +30,38 @@ task follow_window {
   }
 }
 
-fn begin_gesture() {
+// ## Where a step of Undo begins
+//
+// All the edits between two checkpoints are one step. So there's a checkpoint as each gesture
+// begins, and studio.stet makes its own for opening a pattern, Undo and Redo.
+
+fn press_pointer() {
   tour.stop()
   studio.checkpoint()
 }
 
+// A key that's held down is one gesture, however often it repeats.
 fn press_key(event: KeyEvent) {
-  // A drag has to end in the network that it began in.
-  if easel.is_dragging or board.is_stroking { return }
-
-  // The page hears keys from behind a dialog, if nothing in that has the focus.
-  if form.is_open { return }
-
-  // A key that's held down is one gesture, however often it repeats.
-  if not event.repeat { begin_gesture() }
-  keys.press(event)
+  taker = keys.taker_of(event)
+  if not event.repeat and taker == :page { tour.stop() }
+  if not event.repeat and taker is :page | :control { studio.checkpoint() }
+  keys.give(event, taker)
 }
+
+// A click confirms a typed weight only after its own gesture has begun, so the two are parted here.
+fn lose_focus(event: BasicEvent) {
+  if weights.is_in_field(event.handle) { studio.checkpoint() }
+}
+
+// ## The page
 
 view Page() {
   <div
     class="app dark"
-    on.pointerdown={begin_gesture()}
+    on.pointerdown={press_pointer()}
     on.wheel={tour.stop()}
     on.keydown={press_key(event)}
+    on.focusout={lose_focus(event)}
   >
     <Toolbar/>
     if stage.has_gpu == false { <p class="alert danger">"This page needs WebGPU."</p> }

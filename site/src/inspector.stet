@@ -1,5 +1,4 @@
 // The panel under the traffic: where the tokens are, and the controls for whatever is chosen.
-import browser
 import icons { Icon }
 import ./rules/links { Link, StationId }
 import ./rules/network { Station }
@@ -12,7 +11,7 @@ import ./words { name }
 pub view Inspector() {
   <section class="inspector" aria-label="Stations and links">
     <Census/>
-    <div class="controls scrolls" on.keydown={keep_arrows(event)}>
+    <div class="controls scrolls">
       match studio.selection {
         :nothing => <Hints/>
         :link(link) => <LinkControls link={link}/>
@@ -22,18 +21,6 @@ pub view Inspector() {
       }
     </div>
   </section>
-}
-
-fn field_of(event: KeyEvent) -> HTMLInputElement? {
-  browser.event_of(event.handle)?.target?.as<HTMLInputElement>()
-}
-
-// The arrow keys in a field or a slider would move a frame too, if the page heard them. So their
-// steps of Undo begin here.
-fn keep_arrows(event: KeyEvent) {
-  if not event.key.starts_with("Arrow") or field_of(event) is none { return }
-  event.stop_propagation()
-  if not event.repeat { studio.checkpoint() }
 }
 
 view Census() {

@@ -1,11 +1,16 @@
-// The keyboard's shortcuts, and the help that lists them.
+// Who gets each key, what the shortcuts do, and the help that lists them.
+import browser
 import shading { Vec2, direction, vec2 }
 import widgets/dialog
 import widgets/shortcuts
 import ./affine { Affine }
+import ./painting/easel
 import ./painting/lens
+import ./poster/form
 import ./settings
 import ./studio
+import ./traffic/board
+import ./weights
 
 pub table Action | keys: Str     | label: Str {
   undo           | "mod+z"       | "Undo"
@@ -36,22 +41,65 @@ pub table Action | keys: Str     | label: Str {
 
 const commands = Action.all.map(id => shortcuts.Command { id, label: id.label, keys: id.keys })
 
+// ## Who gets a key
+//
+// All keys come here, except those that are pressed in a dialog, and Space on a switch.
+
+pub type Taker = typing | control | nobody | page
+
 var listener = shortcuts.Listener()
-var shows_help = false
 
-pub fn show_help() { @shows_help = true }
+pub fn taker_of(event: KeyEvent) -> Taker {
+  // While there's typing to take back or to keep, Undo and Redo aren't meant for the network.
+  if is_undo_or_redo(event) and weights.has_typing() { return :typing }
 
-pub fn undo_or_redo(event: KeyEvent) -> Action? {
-  [Action.undo, Action.redo].first_where(id => shortcuts.keys_of(event) == id.keys)
+  // The arrows step a field or a slider in the panel, and mustn't move a frame too.
+  if event.key.starts_with("Arrow") and is_in_panel_input(event) { return :control }
+
+  // A frame's drag or a stroke has to end in the network that it began in.
+  if easel.is_dragging or board.is_stroking { return :nobody }
+
+  // The page hears keys from behind a dialog, if nothing in that has the focus.
+  if form.is_open { return :nobody }
+
+  :page
 }
 
-pub fn press(event: KeyEvent) {
-  // A weight's field only lets Undo and Redo through if they're meant for the network.
-  in_text_field = event.in_text_field and undo_or_redo(event) is none
-  match @listener.press(KeyEvent { ..event, in_text_field }, commands) else return {
+pub fn give(event: KeyEvent, taker: Taker) {
+  match taker {
+    :typing => {
+      event.prevent_default()
+      if is_for(event, :undo) { weights.take_back_typing() }
+    }
+
+    // A control's own use of a key is up to the browser.
+    :control | :nobody => {}
+
+    // The listener leaves a text field all its keys, but Undo and Redo are the network's by now.
+    :page => {
+      in_text_field = event.in_text_field and not is_undo_or_redo(event)
+      if @listener.press(KeyEvent { ..event, in_text_field }, commands) is some(id) {
+        run(id, event.repeat)
+      }
+    }
+  }
+}
+
+fn is_for(event: KeyEvent, id: Action) -> Bool { shortcuts.keys_of(event) == id.keys }
+
+fn is_undo_or_redo(event: KeyEvent) -> Bool { is_for(event, :undo) or is_for(event, :redo) }
+
+fn is_in_panel_input(event: KeyEvent) -> Bool {
+  browser.event_of(event.handle)?.target?.as<Element>()?.matches(".inspector input") == true
+}
+
+// ## What the shortcuts do
+
+fn run(id: Action, is_repeat: Bool) {
+  match id {
     :undo => studio.step_back()
     :redo => studio.step_forward()
-    :surprise => if not event.repeat { studio.open_surprise() }
+    :surprise => if not is_repeat { studio.open_surprise() }
     :slow_motion => settings.flip(:slow_motion)
     :frames => settings.flip(:frames)
     :delete => delete_selection()
@@ -119,6 +167,12 @@ fn reshape(change: fn(Affine) -> Affine) {
   frame = change(Affine.of_station(studio.network, id)).to_frame() else return
   studio.set_frame(id, frame)
 }
+
+// ## Help
+
+var shows_help = false
+
+pub fn show_help() { @shows_help = true }
 
 pub view Help() {
   if not @shows_help { return }

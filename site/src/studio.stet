@@ -109,7 +109,7 @@ var at_checkpoint = Pattern.fern.network()
 pub live can_step_back = @history.can_undo() or @network != @at_checkpoint
 pub live can_step_forward = @history.can_redo() and @network == @at_checkpoint
 
-// The page calls this as each gesture begins, so that a whole drag is undone in one step.
+// app.stet calls this as each gesture begins, so that a whole drag is undone in one step.
 pub fn checkpoint() {
   if @network != @at_checkpoint { @history.record(replace(edit @at_checkpoint, @network)) }
 }

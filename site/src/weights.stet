@@ -1,6 +1,5 @@
 // The fields for a station's weights. What's typed in one is either confirmed or taken back.
 import browser
-import ./keys
 import ./rules/links { Link, StationId }
 import ./studio
 import ./words { name }
@@ -24,19 +23,11 @@ view WeightField(link: Link) {
     value={studio.network.links.weight(link)}
     on.mount={follow(element, link)}
     on.change={studio.set_weight(link, value)}
-    on.keydown={press(event)}
-    // A click elsewhere confirms the weight, but only after that click's gesture has begun.
-    on.blur={studio.checkpoint()}
   />
 }
 
-// While there's typing to take back or to keep, the page doesn't hear Undo and Redo.
-fn press(event: KeyEvent) {
-  key = keys.undo_or_redo(event) else return
-  if not has_typing() { return }
-  event.prevent_default()
-  event.stop_propagation()
-  if key == :undo { take_back_typing() }
+pub fn is_in_field(event: EventHandle) -> Bool {
+  browser.event_of(event)?.target?.as<Element>()?.matches(".weights input") == true
 }
 
 // ## Typing
@@ -66,14 +57,14 @@ fn note(field: HTMLInputElement, link: Link, event: Event) {
 }
 
 // Whether the focus is in a field whose text hasn't been confirmed, or has been refused.
-fn has_typing() -> Bool {
+pub fn has_typing() -> Bool {
   visit = @latest else return false
   visit.field.matches(":focus")
     and (visit.has_typed or visit.field.value.to_int() != studio.network.links.weight(visit.link))
 }
 
 // Until it's blurred, the browser goes on comparing the field with its text before the typing.
-fn take_back_typing() {
+pub fn take_back_typing() {
   visit = @latest else return
   visit.field.value = "{studio.network.links.weight(visit.link)}"
   visit.field.blur()
