@@ -2,12 +2,13 @@
 import extra/panes { Pane, Panes }
 import widgets/toasts
 import widgets/tooltips
+import ./device
 import ./inspector { Inspector }
 import ./keys
 import ./painting/easel { Easel }
 import ./poster/form { PosterDialog }
 import ./rules/draft { Draft }
-import ./stage
+import ./stage  // Nothing calls it, but this starts its task.
 import ./studio
 import ./toolbar { Toolbar }
 import ./tour
@@ -64,7 +65,7 @@ view Page() {
     on.focusout={lose_focus(event)}
   >
     <Toolbar/>
-    if stage.has_gpu == false { <p class="alert danger">"This page needs WebGPU."</p> }
+    if device.has_gpu == false { <p class="alert danger">"This page needs WebGPU."</p> }
     <main>
       <Panes panes={halves} is_stacked={@is_upright}>
         view pane(index) {

@@ -1,9 +1,9 @@
 // The panel under the traffic: where the tokens are, and the controls for whatever is chosen.
 import icons { Icon }
+import ./census
 import ./rules/links { Link, StationId }
 import ./rules/network { Station }
 import ./rules/reach
-import ./stage
 import ./studio
 import ./weights { Weights }
 import ./words { name }
@@ -37,7 +37,7 @@ view Census() {
           on.click={studio.select(:station(id))}
         >
           <b>{name(id)}</b>
-          <span class="count">{stage.census[id].with_commas()}</span>
+          <span class="count">{census.counts[id].with_commas()}</span>
         </button>
       }
     </div>
@@ -50,7 +50,7 @@ view Census() {
       >
         <Icon name={icons.plus}/>"Add"
       </button>
-      <span class="total muted">"{stage.census.sum().with_commas()} tokens"</span>
+      <span class="total muted">"{census.counts.sum().with_commas()} tokens"</span>
     </div>
   </div>
 }

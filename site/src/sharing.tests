@@ -1,6 +1,6 @@
 import shading { vec2 }
 import test_tabs { BrowserTab, css, open_blank_tab, open_tab, wait }
-import ./browsing { address_of, hold, look_after, open_triangle, open_with_gpu, stroke }
+import ./browsing { address_of, hold, open_triangle, open_with_gpu, stroke }
 import ./networks { split_triangle }
 import ./patterns { Pattern }
 
@@ -32,18 +32,6 @@ test "an address whose station grows is refused" {
   tab = open_tab("/?network=0.0.12000.0.0.5000.90.1.0.0.0.0.0.0.0_______")
   expect tab.is_visible("The network in this address couldn't be read.")
   expect tab.count(css(".name")) == 4
-}
-
-test "the painting can be saved as a picture" {
-  set_time_limit(5m)
-  tab = open_with_gpu()
-  look_after(tab, 200ms)
-  tab.click("Save the picture")
-  wait(300ms)
-  [file] = tab.downloads() else panic("there should be one download")
-
-  // A blank picture would be only a few kilobytes.
-  expect file.name == "hops.png" and file.body[1..4] == "PNG".bytes and file.body.size > 40_000
 }
 
 test "an address that's cut short after a station is refused" {

@@ -14,7 +14,8 @@ import ./words
 
 pub type Selection = nothing | station(StationId) | link(Link)
 
-const first_draft = Draft(Pattern.fern.network(), Pattern.fern.network())
+pub const first_network = Pattern.fern.network()
+const first_draft = Draft(first_network, first_network)
 
 var draft = first_draft
 pub var selection = Selection.nothing
@@ -104,7 +105,7 @@ pub fn remove_station(id: StationId) {
 // ## Undo
 
 var history = History<Network>.new()
-var at_checkpoint = Pattern.fern.network()
+var at_checkpoint = first_network
 
 pub live can_step_back = @history.can_undo() or @network != @at_checkpoint
 pub live can_step_forward = @history.can_redo() and @network == @at_checkpoint

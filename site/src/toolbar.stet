@@ -1,10 +1,11 @@
 // The bar along the top of the page.
 import icons { Icon }
+import ./device
 import ./keys
+import ./painting/snapshot
 import ./patterns { Pattern }
 import ./poster/form
 import ./sharing
-import ./stage
 import ./studio
 
 pub view Toolbar() {
@@ -33,7 +34,7 @@ pub view Toolbar() {
     <Tool label="Copy this pattern's address" on.click={sharing.copy_address()}>
       <Icon name={icons.share_2}/>
     </Tool>
-    <Tool label="Save the picture" disabled={stage.has_gpu != true} on.click={stage.save_picture()}>
+    <Tool label="Save the picture" disabled={device.has_gpu != true} on.click={snapshot.save()}>
       <Icon name={icons.download}/>
     </Tool>
     <Tool label="Make a poster" on.click={form.open()}><Icon name={icons.image}/></Tool>

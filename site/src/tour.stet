@@ -1,8 +1,8 @@
 // Until it's touched, the page shows each pattern in turn, and then makes up more.
+import ./device
 import ./patterns { Pattern }
 import ./rules/links { Link }
 import ./settings
-import ./stage
 import ./studio
 
 const stay = 14s
@@ -14,7 +14,7 @@ task keep_still_if_asked {
 }
 
 task show_patterns {
-  run while settings.is_on(:tour) and stage.has_gpu == true
+  run while settings.is_on(:tour) and device.has_gpu == true
 
   var shown = 0
   loop {

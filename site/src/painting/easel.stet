@@ -4,11 +4,11 @@ import icons { Icon }
 import shading { Vec2, vec2 }
 import extra/gestures
 import ../affine { Affine }
+import ../device
 import ../rules/frame { Frame }
 import ../rules/links { StationId }
 import ../rules/reach
 import ../settings
-import ../stage
 import ../studio
 import ../words
 import ./grip { Grip }
@@ -82,7 +82,7 @@ pub view Easel() {
       id="painting"
       role="img"
       aria-label="The fractal that the tokens paint"
-      on.mount={stage.paint_on(element)}
+      on.mount={device.paint_on(element)}
     ></canvas>
     <svg
       id="easel"

@@ -15,7 +15,7 @@ const usual_limit = whole_canvas.reach * 4
 pub var sight = whole_canvas
 
 // Finding the lasting painting can take too long to do at each step of a drag.
-var surveyed = studio.network
+var surveyed = studio.first_network
 live painting = lasting.bounds(@surveyed)
 live subject = overview.subject(@painting, @surveyed, settings.is_on(:frames))
 

@@ -2,13 +2,14 @@
 import browser
 import tasks
 import widgets/dialog
+import ../device
 import ../painting/layout
 import ../painting/lens
 import ../rules/lasting
-import ../stage
 import ../studio
 import ../tour
 import ../words
+import ./headroom
 import ./plan { Paper, Plan }
 import ./press
 
@@ -60,14 +61,14 @@ table Outcome | message: Str {
 
 var progress = 0.0
 var outcome: Outcome? = none
-live can_save = @wanted is not none and stage.has_gpu == true and not save.running
+live can_save = @wanted is not none and device.has_gpu == true and not save.running
 
 action save() {
   skip if running
 
   planned = @wanted else return
   (@progress, @outcome) = (0, none)
-  if not await stage.has_room_for(press.textures_for(planned), planned.width, planned.height) {
+  if not await headroom.has_room_for(press.textures_for(planned), planned.width, planned.height) {
     @outcome = :too_large
     return
   }
@@ -86,7 +87,7 @@ action save() {
 }
 
 task give_up_without_gpu {
-  run while save.running and stage.has_gpu != true
+  run while save.running and device.has_gpu != true
 
   save.stop()
   @outcome = :lost
@@ -161,7 +162,7 @@ view Status() {
       <span aria-hidden="true">"{(@progress * 100).floor().to_fixed(0)}%"</span>
     } else if @outcome is some(ending) {
       <span class.danger={ending != :saved}>{ending.message}</span>
-    } else if stage.has_gpu != true {
+    } else if device.has_gpu != true {
       <span class="warning">"There's no GPU to make a poster with."</span>
     }
   </div>
@@ -193,7 +194,7 @@ view Preview() {
   live small = @wanted?.shrunk_to(preview_side)
 
   task draw {
-    run while stage.has_gpu == true and @canvas is some(target) and @small is some(planned)
+    run while device.has_gpu == true and @canvas is some(target) and @small is some(planned)
     restart on @small
 
     picture = await press.run(planned, _ => {})
@@ -216,7 +217,7 @@ view Preview() {
         class.stale={@shown != @small}
         on.mount={@canvas = element}
       ></canvas>
-      if @small is not none and @shown != @small and stage.has_gpu == true {
+      if @small is not none and @shown != @small and device.has_gpu == true {
         <span class="spinner"></span>
       }
     }

@@ -1,9 +1,9 @@
 // The traffic's canvas, with its labels, and the strokes that draw and cut links.
 import browser
 import shading { Vec2 }
+import ../device
 import ../rules/links { Link, StationId }
 import ../rules/reach
-import ../stage
 import ../studio { Selection }
 import ../words
 import ./chart { Arc, Chart }
@@ -67,7 +67,7 @@ pub view Board() {
       id="traffic"
       role="img"
       aria-label="Tokens on their way between stations"
-      on.mount={stage.show_traffic_on(element)}
+      on.mount={device.show_traffic_on(element)}
     ></canvas>
     <svg
       id="board"
