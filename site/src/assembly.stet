@@ -42,7 +42,7 @@ pub fn add_newcomer(edit draft: Draft, id: StationId) {
 // Moves the frames so that they paint the same picture, but centered and filling the canvas. If
 // that would take a frame out of bounds, they stay where they are.
 pub fn fitted(network: Network) -> Network {
-  (low, high) = bounds(network)
+  (low, high) = sampled_extent(network)
   (middle, growth) = (low.mix(high, 0.5), 1.96 / (high - low).max_abs_component())
   var moved = network
   for id, slot in network.slots {
@@ -56,8 +56,9 @@ pub fn fitted(network: Network) -> Network {
   moved
 }
 
-// Follows one position for a while, and returns two corners of the box that it painted in.
-pub fn bounds(network: Network) -> (Vec2, Vec2) {
+// Follows one position for a while, and returns two corners of the box that it painted in. That
+// can miss a rare part, so anything that must have it all goes by `lasting.bounds`.
+pub fn sampled_extent(network: Network) -> (Vec2, Vec2) {
   var dice = random.new(1), station = network.ids()[0], at = Vec2.zero()
   var low = at, high = at
   for hops in 0..6000 {

@@ -7,7 +7,7 @@ test "a breeze bends the fern, and leaves it exactly as it was" {
   breeze.advance(2, true)
   bent = breeze.sway(fern)
   expect bent.links == fern.links
-  expect 0.1 < assembly.bounds(bent).1.x - assembly.bounds(fern).1.x < 0.4
+  expect 0.1 < assembly.sampled_extent(bent).1.x - assembly.sampled_extent(fern).1.x < 0.4
 
   breeze.advance(1, false)
   expect breeze.sway(fern) == fern

@@ -57,7 +57,7 @@ pub fn taker_of(event: KeyEvent) -> Taker {
   if event.key.starts_with("Arrow") and is_in_panel_input(event) { return :control }
 
   // A frame's drag or a stroke has to end in the network that it began in.
-  if easel.is_dragging or board.is_stroking { return :nobody }
+  if easel.is_holding_frame or board.is_stroking { return :nobody }
 
   // The page hears keys from behind a dialog, if nothing in that has the focus.
   if form.is_open { return :nobody }

@@ -8,7 +8,7 @@ port Screenshots {
   pixels(name: Text, x: Int, y: Int, width: Int, height: Int) -> List<TestColor>
 }
 
-with test_tabs, Screenshots = process("screenshots.py")
+with test_tabs, Screenshots = process("png_reader.py")
 
 // Nothing is chosen, and the pointer is away from the painting.
 fn photograph(address: Str, name: Str) -> BrowserTab {

@@ -1,7 +1,7 @@
 import ./rules/reach
 
 test "every pattern fills the canvas, and stays in view" {
-  (low, high) = assembly.bounds(Pattern.all[each(0..Pattern.all.size)].network())
+  (low, high) = assembly.sampled_extent(Pattern.all[each(0..Pattern.all.size)].network())
   expect (high - low).max_abs_component() > 1.6
   expect max(low.max_abs_component(), high.max_abs_component()) < 1.1
 }

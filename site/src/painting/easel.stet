@@ -28,7 +28,7 @@ data Drag {
 
 var drag: Drag? = none
 var pointers = gestures.Pointers()
-pub live is_dragging = @drag is not none
+pub live is_holding_frame = @drag is not none
 
 fn grab(id: StationId, grip: Grip) {
   station = studio.network.slots[id] else return

@@ -12,7 +12,7 @@ port Pictures {
   decode(png: List<u8>) -> Picture
 }
 
-with test_tabs, Pictures = process("../screenshots.py")
+with test_tabs, Pictures = process("../png_reader.py")
 
 fn Picture.at(self, x: Int, y: Int) -> TestColor {
   k = 4 * (y * @width + x)

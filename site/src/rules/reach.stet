@@ -10,10 +10,10 @@ pub spec fn leads_in(drawn: Links, from: StationId, to: StationId, hops: Int) ->
 }
 
 // A route may be of any length, and an Int inside a spec's record has no limit.
-pub spec data Route { hops: Int }
+pub spec data RouteLength { hops: Int }
 
 pub spec fn leads(drawn: Links, from: StationId, to: StationId) -> Bool {
-  any route: Route { route.hops >= 0 and leads_in(drawn, from, to, route.hops) }
+  any length: RouteLength { length.hops >= 0 and leads_in(drawn, from, to, length.hops) }
 }
 
 // A station is transient if some route from it has no way back. Sooner or later, every token that
@@ -48,10 +48,10 @@ fn reachable(drawn: Links, start: StationId) -> StationSet {
     reached[link.to] = true
   }
 
-  prove every route: Route {
-    every end in 0..most_stations { reached[end] or not leads_in(drawn, start, end, route.hops) }
+  prove every length: RouteLength {
+    every end in 0..most_stations { reached[end] or not leads_in(drawn, start, end, length.hops) }
   } by {
-    routes_stay_inside(drawn, reached, start, route.hops)
+    routes_stay_inside(drawn, reached, start, length.hops)
   }
 
   reached
@@ -80,8 +80,8 @@ spec fn is_closed(drawn: Links, inside: StationSet) -> Bool {
   }
 }
 
-proof fn leads_by(drawn: Links, start: StationId, end: StationId, route: Route) {
-  require route.hops >= 0 and leads_in(drawn, start, end, route.hops)
+proof fn leads_by(drawn: Links, start: StationId, end: StationId, length: RouteLength) {
+  require length.hops >= 0 and leads_in(drawn, start, end, length.hops)
   claim leads(drawn, start, end)
 }
 
@@ -89,10 +89,10 @@ proof fn routes_extend(drawn: Links, start: StationId, last: StationId, end: Sta
   require leads(drawn, start, last) and drawn.joins(last, end)
   claim leads(drawn, start, end)
 
-  prove every route: Route {
-    if route.hops >= 0 and leads_in(drawn, start, last, route.hops) { leads(drawn, start, end) }
+  prove every length: RouteLength {
+    if length.hops >= 0 and leads_in(drawn, start, last, length.hops) { leads(drawn, start, end) }
   } by {
-    leads_by(drawn, start, end, Route { hops: route.hops + 1 })
+    leads_by(drawn, start, end, RouteLength { hops: length.hops + 1 })
   }
 }
 
@@ -128,12 +128,12 @@ proof fn leads_on(drawn: Links, start: StationId, middle: StationId) {
   }
 
   if not leads(drawn, start, middle) { return }
-  prove every route: Route {
+  prove every length: RouteLength {
     every end in 0..most_stations {
-      if leads_in(drawn, middle, end, route.hops) { leads(drawn, start, end) }
+      if leads_in(drawn, middle, end, length.hops) { leads(drawn, start, end) }
     }
   } by {
-    routes_join(drawn, start, middle, route.hops)
+    routes_join(drawn, start, middle, length.hops)
   }
 }
 
@@ -152,10 +152,10 @@ pub proof fn traffic_never_ends(drawn: Links, from: StationId, to: StationId) {
   claim not drawn.is_dead_end(to)
 
   routes_extend(drawn, from, from, to)
-  prove every route: Route {
-    if drawn.is_dead_end(to) { not leads_in(drawn, to, from, route.hops) }
+  prove every length: RouteLength {
+    if drawn.is_dead_end(to) { not leads_in(drawn, to, from, length.hops) }
   } by {
-    dead_ends_lead_nowhere(drawn, to, route.hops)
+    dead_ends_lead_nowhere(drawn, to, length.hops)
   }
 }
 
@@ -171,7 +171,7 @@ pub proof fn traffic_has_somewhere_to_stay(drawn: Links, start: StationId) {
   claim any end in 0..most_stations { leads(drawn, start, end) and not is_transient(drawn, end) }
   decreases size_of(reachable(drawn, start))
 
-  leads_by(drawn, start, start, Route { hops: 0 })
+  leads_by(drawn, start, start, RouteLength { hops: 0 })
   all: [StationId; most_stations] = [0, 1, 2, 3, 4, 5, 6, 7]
   next =
     all.first_where(end => leads(drawn, start, end) and not leads(drawn, end, start)) else return

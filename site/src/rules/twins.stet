@@ -3,7 +3,7 @@
 import ./lasting { Route, Starts, is_lasting, paints, position_after }
 import ./links { StationId, most_stations }
 import ./network { Network, is_duplicate, source }
-import ./reach { is_transient, leads, leads_in }
+import ./reach { RouteLength, is_transient, leads, leads_in }
 
 pub spec data Change { before: Network, after: Network, original: StationId, twin: StationId }
 
@@ -43,14 +43,14 @@ proof fn routes_are_alike(change: Change, from: StationId, to: StationId) {
 
   (start, end) = (change.source(from), change.source(to))
   if from == to { return }
-  prove every route: reach.Route {
-    leads_in(change.after.links, from, to, route.hops)
-        == (leads_in(change.before.links, start, end, route.hops) and route.hops > 0)
-      and leads_in(change.after.links, to, from, route.hops)
-        == (leads_in(change.before.links, end, start, route.hops) and route.hops > 0)
+  prove every length: RouteLength {
+    leads_in(change.after.links, from, to, length.hops)
+        == (leads_in(change.before.links, start, end, length.hops) and length.hops > 0)
+      and leads_in(change.after.links, to, from, length.hops)
+        == (leads_in(change.before.links, end, start, length.hops) and length.hops > 0)
   } by {
-    hops_are_alike(change, from, route.hops)
-    hops_are_alike(change, to, route.hops)
+    hops_are_alike(change, from, length.hops)
+    hops_are_alike(change, to, length.hops)
   }
 }
 

@@ -21,11 +21,11 @@ const most_labels = 16
 var stroke: Stroke? = none
 var hovered = Selection.nothing
 pub live is_stroking = @stroke is not none
-live layout = Chart(studio.network)
+live shown_chart = Chart(studio.network)
 
 fn thing_at(at: Vec2) -> Selection {
-  if @layout.station_at(studio.network, at) is some(id) { return :station(id) }
-  if @layout.link_at(studio.network, at) is some(link) { :link(link) } else { :nothing }
+  if @shown_chart.station_at(studio.network, at) is some(id) { return :station(id) }
+  if @shown_chart.link_at(studio.network, at) is some(link) { :link(link) } else { :nothing }
 }
 
 // A second finger ends the stroke, so that trying to pinch changes nothing.
@@ -33,7 +33,7 @@ fn press(event: PointerEvent) {
   if event.button != 0 { return }
   if @stroke.take() is some(held) and held.pointer != event.id { return }
   at = whole_chart.under(event)
-  station = @layout.station_at(studio.network, at)
+  station = @shown_chart.station_at(studio.network, at)
   @stroke = Stroke { pointer: event.id, station, start: at, end: at }
 }
 
@@ -45,7 +45,10 @@ fn move(event: PointerEvent) {
   if held.station is some(id) {
     @stroke = Stroke { ..held, end: at, has_moved: held.has_moved or @hovered != :station(id) }
   } else if held.has_moved or (at - held.start).length() > click_slack {
-    for link in @layout.links_across(studio.network, held.end, at) { studio.set_weight(link, 0) }
+    for link in @shown_chart.links_across(studio.network, held.end, at) {
+      studio.set_weight(link, 0)
+    }
+
     @stroke = Stroke { ..held, end: at, has_moved: true }
   }
 }
@@ -99,7 +102,7 @@ pub view Board() {
 
 view Labels() {
   for id in studio.network.ids() {
-    at = @layout.loop_center(id)
+    at = @shown_chart.loop_center(id)
     <text
       class="name"
       class.dimmed={reach.is_transient(studio.network.links, id)}
@@ -114,16 +117,20 @@ view Labels() {
 
   for index, link in drawn key index {
     if drawn.size > most_labels and studio.selection != :station(link.from) { continue }
-    at = @layout.label_place(link)
+    at = @shown_chart.label_place(link)
     <text class="weight" x={at.x} y={at.y}>{studio.network.links.weight(link)}</text>
   }
 }
 
 view Outline(of: Selection) {
   if of is :station(id) and studio.network.has(id) {
-    <circle cx={@layout.centers[id].x} cy={@layout.centers[id].y} r={@layout.radius + 1.8}/>
+    <circle
+      cx={@shown_chart.centers[id].x}
+      cy={@shown_chart.centers[id].y}
+      r={@shown_chart.radius + 1.8}
+    />
   } else if of is :link(link) and studio.network.links.weight(link) > 0 {
-    <path d={path_of(@layout.arc(link))}/>
+    <path d={path_of(@shown_chart.arc(link))}/>
   }
 }
 

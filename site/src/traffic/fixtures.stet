@@ -1,4 +1,5 @@
-// The parts of the chart that stand still: a disc for each station, and a track for each link.
+// The parts of the chart that stand still: a rim for each station's disc, and a track for each
+// link.
 import shading { Quad, Rgb, Rgba, Vec2, abs, exp, rgb, smoothstep, step }
 import ../ink
 import ../rules/links { StationId }
@@ -7,7 +8,7 @@ import ../rules/reach
 import ./chart { Arc, Chart }
 
 const dimmed_color = rgb(0.06, 0.068, 0.085)
-const disc_color = rgb(0.001, 0.0015, 0.003)
+const ground_color = rgb(0.001, 0.0015, 0.003)
 const arrow_length = 4.2
 
 fn station_color(network: Network, id: StationId) -> Rgb {
@@ -16,21 +17,22 @@ fn station_color(network: Network, id: StationId) -> Rgb {
   ink.color_of(ink.tint_of(station.hue))
 }
 
-pub type Disc { center: Vec2, radius: F32, color: Rgb }
+// A disc's colored edge, and the dark ground inside it that its miniature is drawn on.
+pub type Rim { center: Vec2, radius: F32, color: Rgb }
 
-pub fn discs(chart: Chart, network: Network) -> List<Disc> {
+pub fn rims(chart: Chart, network: Network) -> List<Rim> {
   network.ids().map(id => {
-    Disc { center: chart.centers[id], radius: chart.radius, color: station_color(network, id) }
+    Rim { center: chart.centers[id], radius: chart.radius, color: station_color(network, id) }
   })
 }
 
-pub fn Disc.quad(self) -> Quad { Quad.square(@center, @radius + 12) }
+pub fn Rim.quad(self) -> Quad { Quad.square(@center, @radius + 12) }
 
-pub fn Disc.color_at(self, at: Vec2, pixel_size: F32) -> Rgba {
+pub fn Rim.color_at(self, at: Vec2, pixel_size: F32) -> Rgba {
   outside = (at - @center).length() - @radius
   rim = coverage(abs(outside) - 0.3, pixel_size)
   halo = exp(-abs(outside) * (if outside > 0 { 0.5 } else { 1.6 })) * 0.09
-  disc_color.opaque() * coverage(outside, pixel_size) + (@color * (rim + halo)).with_alpha(0)
+  ground_color.opaque() * coverage(outside, pixel_size) + (@color * (rim + halo)).with_alpha(0)
 }
 
 pub type Track { arc: Arc, color: Rgb }

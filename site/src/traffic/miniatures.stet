@@ -1,4 +1,5 @@
-// Each station's disc is a window on the marks that it has just made.
+// Draws the miniature in each station's disc: the marks that it has just made, as they're seen
+// through its porthole.
 import gpu
 import graphics { RenderPass }
 import shading { Vec2, smoothstep, transparent }

@@ -1,5 +1,5 @@
-// Which circle of the canvas each station's disc shows. It goes by a sample of the station's
-// stamps, since a hull round all that it could ever paint may be mostly empty.
+// A porthole is the circle of the canvas that a station's disc shows. It's fitted to a sample of
+// the station's stamps, since a hull round all that it could ever paint may be mostly empty.
 import shading { Vec2, vec2 }
 import ../affine { Affine }
 import ../rules/lasting

@@ -46,10 +46,10 @@ pub fn draw(
       (pixel, track) => track.color_at(pixel.position_2d(), pixel_size),
     )
     pass.draw_quads(
-      gpu.Buffer.of(fixtures.discs(chart, network)),
+      gpu.Buffer.of(fixtures.rims(chart, network)),
       :premultiplied,
-      disc => disc.quad(),
-      (pixel, disc) => disc.color_at(pixel.position_2d(), pixel_size),
+      rim => rim.quad(),
+      (pixel, rim) => rim.color_at(pixel.position_2d(), pixel_size),
     )
     pass.fill_with_alpha(:add, pixel => soften(pixel.sample(tokens, pixel.uv).rgb()).opaque())
     streams.draw_strollers(edit pass, chart, network.links, swarm, time)

@@ -1,7 +1,7 @@
 #!/usr/bin/env python3
-# Answers the Screenshots port of looks.tests, a line of JSON at a time. A test's disk is a fake, so
-# it can't read back the pictures that it takes. It also answers the Pictures port of
-# poster/posters.tests, since a test has nothing to decode a PNG file with.
+# Reads PNG files for the tests, which have nothing to decode one with. It answers two ports, a line
+# of JSON at a time. Pictures, in poster/posters.tests, sends it a saved poster. Screenshots, in
+# looks.tests, sends it a file's name, since a test's own disk is a fake.
 import base64
 import functools
 import json
