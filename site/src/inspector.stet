@@ -11,7 +11,8 @@ import ./words { name }
 pub view Inspector() {
   <section class="inspector" aria-label="Stations and links">
     <Census/>
-    <div class="controls scrolls">
+    // Having a key handler is what gives this the focus when a control in it is removed.
+    <div class="controls scrolls" on.keydown={}>
       match studio.selection {
         :nothing => <Hints/>
         :link(link) => <LinkControls link={link}/>

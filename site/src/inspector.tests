@@ -1,5 +1,5 @@
 import test_tabs { BoundingBox, BrowserTab, css, open_blank_tab, open_tab, wait }
-import ./browsing { choose_a_to_b, counts, is_inside, open_with_gpu, set_weights }
+import ./browsing { choose_a_to_b, counts, is_inside, open_triangle, open_with_gpu, set_weights }
 import ./patterns
 
 with test_tabs
@@ -138,4 +138,13 @@ test "in a small window, the total and Add stay in sight while the rest is scrol
     expect shows_all(tab, last, box)
     expect shows_all(tab, css(".total"), ".census") and shows_all(tab, "Add a station", ".census")
   }
+}
+
+test "the panel keeps the focus when the control that had it goes" {
+  set_time_limit(2m)
+  tab = open_triangle(choosing: "A")
+  expect not tab.is_focused(css(".controls"))
+  (control, key) = each(("Duplicate", "enter"), ("Remove", "enter"), ("Weight to B", "ctrl+z"))
+  tab.press_in(control, key)
+  expect tab.is_focused(css(".controls"))
 }
