@@ -62,9 +62,7 @@ pub fn sampled_extent(network: Network) -> (Vec2, Vec2) {
   var dice = random.new(1), station = network.ids()[0], at = Vec2.zero()
   var low = at, high = at
   for hops in 0..6000 {
-    exits = network.links.exits[station]
-    ticket = u32.wrap(dice.next()) % max(links.ticket_count(exits), 1)
-    station = links.exit_for(exits, ticket) else station
+    station = network.links.next_station(station, u32.wrap(dice.next())) else station
     at = Affine.of_station(network, station).apply(at)
 
     // The token takes a while to find the picture.

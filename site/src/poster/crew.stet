@@ -45,9 +45,8 @@ pub fn Crew.new(network: Network, count: Size) -> Crew {
 pub fn Crew.hop(edit self) {
   (drawn, effects, first_roll) = (@network.links, swarm.effects_of(@network), @rolls)
   @stampers.each((k, edit stamper) => {
-    exits = drawn.exits[stamper.station]
-    ticket = moves.scramble(first_roll +% u32.wrap(k)) % max(links.ticket_count(exits), 1)
-    station = links.exit_for(exits, ticket) else return
+    roll = moves.scramble(first_roll +% u32.wrap(k))
+    station = drawn.next_station(stamper.station, roll) else return
     stamper = Stamper { station, mark: effects[station].apply(stamper.mark) }
   })
 

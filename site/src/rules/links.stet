@@ -39,6 +39,18 @@ pub fn Links.drawn(self) -> List<Link> {
   found
 }
 
+// Where a token goes from a station, by a random `roll`. It's none only at a dead end.
+pub fn Links.next_station(self, from: StationId, roll: u32) -> StationId? {
+  claim (result is none) == @is_dead_end(from)
+  claim if result is some(to) {
+    @joins(from, to) and exit_for(@exits[from], roll % @exits[from].sum()) == to
+  }
+
+  // As an argument this would be divided as an Int, which a GPU can only do slowly.
+  ticket: u32 = roll % max(ticket_count(@exits[from]), 1)
+  exit_for(@exits[from], ticket)
+}
+
 // A station has a ticket for each unit of weight that leaves it.
 pub fn ticket_count(exits: Exits) -> u32 {
   claim result == exits.sum()

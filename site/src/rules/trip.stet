@@ -23,7 +23,6 @@ pub fn Trip.hop(edit self, drawn: Links, roll: u32) {
     links.exit_for(drawn.exits[here], roll % drawn.exits[here].sum()) == @to
   }
 
-  exits = drawn.exits[@to]
-  exit = links.exit_for(exits, roll % max(links.ticket_count(exits), 1))
+  exit = drawn.next_station(@to, roll)
   self = Trip { from: @to, to: exit else @to, is_waiting: exit is none }
 }
