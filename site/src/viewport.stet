@@ -9,6 +9,10 @@ pub data Viewport { center: Vec2 = Vec2.zero(), reach: F32 }
 // The painting's usual view.
 pub const whole_canvas = Viewport { reach: 1.15 }
 
+// What the painting's <svg> shows, in its own units. At the usual view those are hundredths of the
+// canvas's.
+pub const whole_easel = Viewport { reach: whole_canvas.reach * 100 }
+
 // Any closer, and so few tokens land in sight that the picture takes minutes to appear.
 pub const least_reach = whole_canvas.reach / 32
 
@@ -29,8 +33,16 @@ pub fn Viewport.pixel_size(self, width: F32, height: F32) -> F32 {
   2 * @reach / max(min(width, height), 1)
 }
 
+// The viewBox of an <svg> that shows this square.
+pub fn Viewport.view_box(self) -> Text {
+  (corner, side) = (@center - @reach, 2 * @reach)
+  "{corner.x} {corner.y} {side} {side}"
+}
+
 // The place that's under the pointer.
 pub fn Viewport.under(self, event: PointerEvent) -> Vec2 {
   from_middle = vec2(F32(event.x - event.width / 2), F32(event.y - event.height / 2))
   @center + from_middle * @pixel_size(F32(event.width), F32(event.height))
 }
+
+expect whole_easel.view_box() == "-115 -115 230 230"

@@ -10,6 +10,7 @@ import ../rules/links { StationId }
 import ../rules/reach
 import ../settings
 import ../studio
+import ../viewport { whole_easel }
 import ../words
 import ./grip { Grip }
 import ./layout
@@ -86,7 +87,7 @@ pub view Easel() {
     ></canvas>
     <svg
       id="easel"
-      viewBox="-115 -115 230 230"
+      viewBox={whole_easel.view_box()}
       aria-hidden="true"
       on.pointerdown={press(event)}
       on.pointermove={move(event)}
@@ -201,5 +202,5 @@ view Knobs(id: StationId) {
 // Where a station puts a place on the canvas, in the units of the <svg>.
 fn on_screen(id: StationId, place: Vec2) -> Vec2 {
   (Affine.of_station(studio.network, id).apply(place) - lens.sight.center)
-    * (115 / lens.sight.reach)
+    * (whole_easel.reach / lens.sight.reach)
 }

@@ -1,5 +1,6 @@
 // Where the frames' letters go. Lengths are in the units of the <svg>.
 import shading { Vec2, vec2 }
+import ../viewport { whole_easel }
 import ./layout { Layout, Patch }
 
 // These are a little more than half of what's drawn, and a letter is largest on a phone.
@@ -8,7 +9,7 @@ const knob_half = vec2(2.5, 2.5)
 
 // Returns a place for each frame, given its corners. Each letter keeps clear of those before it.
 pub fn places(frames: [List<Vec2>], knobs: [Vec2], pane: Layout) -> List<Vec2> {
-  scale = 230 / pane.shorter_side()
+  scale = 2 * whole_easel.reach / pane.shorter_side()
   var taken =
     pane.covers.map(cover => Patch { center: cover.center * scale, half: cover.half * scale })
   for center in knobs { taken.push(Patch { center, half: knob_half }) }
@@ -48,5 +49,6 @@ fn depth_hidden(at: Vec2, taken: [Patch], pane_half: Vec2) -> F32 {
 
 // A letter is easier to find away from the captions at the top, and the switches at the bottom.
 fn distance_from_middle_part(at: Vec2) -> F32 {
-  (at - at.max(vec2(-108, -94)).min(vec2(108, 72))).length()
+  (side, top, bottom) = (whole_easel.reach - 7, whole_easel.reach - 21, whole_easel.reach - 43)
+  (at - at.max(vec2(-side, -top)).min(vec2(side, bottom))).length()
 }

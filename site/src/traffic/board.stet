@@ -6,8 +6,7 @@ import ../rules/links { Link, StationId }
 import ../rules/reach
 import ../studio { Selection }
 import ../words
-import ./chart { Arc, Chart }
-import ./scene { whole_chart }
+import ./chart { Arc, Chart, whole_chart }
 
 // A stroke from a station draws a link, and one from anywhere else cuts the links that it crosses.
 // It's only a click until it `has_moved`, and it follows only the `pointer` that began it.
@@ -74,7 +73,7 @@ pub view Board() {
     ></canvas>
     <svg
       id="board"
-      viewBox="-104 -104 208 208"
+      viewBox={whole_chart.view_box()}
       aria-hidden="true"
       class.pointing={@hovered != :nothing}
       on.pointerdown={press(event)}

@@ -4,6 +4,10 @@ import math { pi, tau }
 import shading { Vec2, clamp, direction, modulo, vec2 }
 import ../rules/links { Link, StationId, most_stations }
 import ../rules/network { Network }
+import ../viewport { Viewport }
+
+// What the traffic's canvas and its <svg> both show: the chart, and a small margin.
+pub const whole_chart = Viewport { reach: 104 }
 
 // How far a link turns from one station's middle to the next's, in radians. Links keep to the
 // left, so the two between a pair of stations never overlap.

@@ -5,14 +5,11 @@ import shading { Rgb, black, exp, ln, rgb, smoothstep }
 import ../pace { Pace }
 import ../rules/network { Network }
 import ../swarm { Swarm }
-import ../viewport { Viewport }
-import ./chart { Chart }
+import ./chart { Chart, whole_chart }
 import ./fixtures
 import ./miniatures
 import ./portholes { Porthole }
 import ./streams
-
-pub const whole_chart = Viewport { reach: 104 }
 
 const backdrop = rgb(0.006, 0.0085, 0.015)
 
