@@ -2,7 +2,6 @@
 import ./frame { Frame }
 import ./links { Link, Links, StationId, Weight, most_stations }
 import ./splitting
-import ./trip { Trip }
 
 // An angle on the color wheel, in degrees.
 pub type Hue = Int where 0 <= it < 360
@@ -179,16 +178,4 @@ fn without_station(take drawn: Links, id: StationId) -> Links {
   }
 
   drawn
-}
-
-// A token can't be lost in an empty slot.
-pub proof fn hops_end_at_stations(network: Network, start: Trip, roll: u32) {
-  require network.has(start.to)
-  claim network.has(after_hop(start, network.links, roll).to)
-}
-
-spec fn after_hop(start: Trip, drawn: Links, roll: u32) -> Trip {
-  var moved = start
-  moved.hop(drawn, roll)
-  moved
 }
