@@ -5,6 +5,9 @@ import ./rules/frame { Coordinate, Frame, Point, unit }
 import ./rules/links { StationId }
 import ./rules/network { Network }
 
+// In radians. Turning by this much each time spreads any number of things evenly.
+pub const golden_angle = 2.4
+
 pub data Affine { center: Vec2, across: Vec2, down: Vec2 }
 pub Affine is vector
 

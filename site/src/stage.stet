@@ -41,6 +41,8 @@ task play {
     world.step(swayed, seconds, settings.is_on(:slow_motion))
     world.show_painting(painting)
     aiming.aim_at(swayed)
+
+    // The threads' twist repeats within a turn, so the time is wrapped to stay precise in an F32.
     world.show_traffic(traffic, swayed, aiming.current_portholes, F32(now / 1000 % tau))
     census.take_if_due(world.swarm, now)
     if form.is_open {

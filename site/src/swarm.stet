@@ -135,7 +135,8 @@ fn pass_stations(edit loads: gpu.Buffer<Load>, tokens: gpu.Buffer<Token>, networ
 pub data Effect { shape: Affine, tint: Vec2, dye: F32 }
 
 // A station that barely shrinks also barely dyes. So a part's color tells of the last few hops
-// that placed it, and a long spiral changes color slowly.
+// that placed it, and a long spiral changes color slowly. The power is a little over a square root,
+// so an old tint fades a little faster than distances shrink.
 fn Effect.new(station: Station) -> Effect {
   shape = Affine.from_frame(station.frame)
   Effect { shape, tint: ink.tint_of(station.hue), dye: 1 - shape.area().pow(0.55) }

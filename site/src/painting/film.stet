@@ -102,6 +102,7 @@ fn blend(average: Rgba, fresh: Rgba, rounds: F32, share: F32) -> Rgba {
 }
 
 // If every token stamps the same pixel, a 16-bit float may overflow, and infinity would never fade.
+// The largest that it can hold is 65,504.
 pub fn finite(stamps: Rgba) -> Rgba {
   stamps.rgb().min(gray(60_000)).with_alpha(min(stamps.a, 60_000))
 }

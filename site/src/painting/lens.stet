@@ -35,6 +35,8 @@ live sight_of_all = if @subject is some(box) {
 
 pub live can_zoom_in = @sight.reach > least_reach
 pub live can_zoom_out = @sight.reach < usual_limit or @sight.reach < @sight_of_all.reach
+
+// One click of Zoom in halves the reach, and this counts that as a close-up with some to spare.
 pub live is_close_up = @sight.reach < whole_canvas.reach / 1.9
 
 pub fn reset() { @sight = whole_canvas }

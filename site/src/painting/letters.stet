@@ -31,6 +31,7 @@ fn place(corners: [Vec2], taken: [Patch], pane_half: Vec2) -> Vec2 {
     return first
   }
 
+  // These are a hundred places along each of the four sides.
   edge =
     List.filled_by(400, k => corners[k / 100].mix(corners[(k / 100 + 1) % 4], F32(k % 100) / 100))
   edge.min_by(

@@ -57,6 +57,8 @@ pub fn starts(network: Network) -> Starts {
   routes = network.links.drawn().filter(link => paints(network, link.from))
   ways_in = network.ids().filter_map(to => routes.first_where(link => link.to == to))
   var spots = [Spot { x: 0, y: 0 }; most_stations]
+
+  // Each round leaves at most 96% of the way to go, so these leave far less than a step.
   for _ in 0..500 {
     for link in ways_in {
       spots[link.to] = pass(frame_of(network, link.to), spots[link.from], steps_per_unit * finer)
@@ -152,7 +154,7 @@ fn grow(edit hulls: Hulls, network: Network, station: StationId, spot: Spot) {
 
 // Returns the hull's new corners. Each spot gets some room round it, which keeps the corners few
 // and brings the growing to an end. Later hops shrink that room by 4% or more, so it can only add
-// up to 25 times as much.
+// up to 25 times as much, which keeps it under 1% of the hull.
 fn take_in(edit corners: List<Spot>, spots: [Spot]) -> List<Spot> {
   strays = spots.filter(spot => not hull.covers(corners, spot))
   if strays.is_empty() { return [] }

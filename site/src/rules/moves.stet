@@ -143,6 +143,7 @@ fn Token.stroll(edit self, drawn: Links, step: Progress) {
   if not drawn.joins(@trip.from, @trip.to) { @is_strolling = false }
 }
 
+// The step is odd, so the dice pass through every u32 before they repeat.
 fn Token.roll(edit self) -> u32 {
   @dice = @dice +% 0x9e3779b9
   scramble(@dice)

@@ -27,7 +27,7 @@ fn thing_at(at: Vec2) -> Selection {
   if @shown_chart.link_at(studio.network, at) is some(link) { :link(link) } else { :nothing }
 }
 
-// A second finger ends the stroke, so that trying to pinch changes nothing.
+// A second finger ends the stroke, so that trying to pinch changes nothing. A third begins another.
 fn press(event: PointerEvent) {
   if event.button != 0 { return }
   if @stroke.take() is some(held) and held.pointer != event.id { return }

@@ -46,6 +46,7 @@ pub fn tracks(chart: Chart, network: Network) -> List<Track> {
 }
 
 // A loop needs its whole circle, but a link between stations is only a sliver of a large one.
+// That bulges by an eighth of its bend, which is under 0.08 of its length.
 pub fn Track.quad(self) -> Quad {
   if @arc.sweep > 1 { return Quad.square(@arc.center, @arc.radius + arrow_length) }
   Quad.stroke(@arc.point(0), @arc.point(1), @arc.length() * 0.08 + arrow_length)

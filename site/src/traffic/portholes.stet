@@ -16,6 +16,21 @@ const strays = 70
 // How much of the disc's radius the picture takes up.
 const fullness = 0.92
 
+// A stamp that's up to a fifth further out than the rest isn't left out as a stray. It's likely to
+// be the tip of a corner, which the shape would look wrong without.
+const stray_allowance = 1.2
+
+// How far a square frame's sides are from its center, as a share of the radius of the circle round
+// it. At 0.707 its corners would just fit. This gives up their tips for a larger picture.
+const frame_fullness = 0.74
+
+// A hop can round a token's F32s by about 1.2e-7 of their size. Each later hop may shrink that by
+// only 4%, so it can add up to 25 times as much, which is a little under this.
+const token_rounding = 4e-6
+
+// A dot is kept within this share of the disc's radius, well clear of where stamps fade at the rim.
+const dot_reach = 0.8
+
 // A porthole is measured against the circle round its station's frame, so that it keeps up with a
 // drag. By default it's that circle.
 pub data Porthole { offset: Vec2 = Vec2.zero(), growth: F32 = 1 }
@@ -25,7 +40,8 @@ pub fn Porthole.center(self, frame: Affine) -> Vec2 { frame.center + @offset }
 
 pub fn Porthole.radius(self, frame: Affine) -> F32 { radius_round(frame) * @growth }
 
-fn radius_round(frame: Affine) -> F32 { max(frame.scale(), 0.01) / 0.74 }
+// Even a frame that has been crushed to a point needs a radius, for the zoom to divide by.
+fn radius_round(frame: Affine) -> F32 { max(frame.scale(), 0.01) / frame_fullness }
 
 // One for each slot. A station that has no part in the lasting painting shows its frame.
 pub fn fit(network: Network) -> List<Porthole> {
@@ -43,14 +59,14 @@ pub fn fit(network: Network) -> List<Porthole> {
 fn porthole_on(stamps: [Vec2], frame: Affine) -> Porthole {
   (center, reach) = circle_round(stamps)
   (offset, usual) = (center - frame.center, radius_round(frame))
-  rounding = 4e-6 * (1 + center.length())
+  rounding = token_rounding * (1 + center.length())
   if reach > rounding {
     return Porthole { offset, growth: (reach + rounding) / fullness / usual }
   }
 
   // A part that's smaller than a token's rounding is a dot, which is no clearer from close up. It
   // keeps its place in the frame, unless the porthole has to move to take it in.
-  Porthole { offset: offset.normalize_or_zero() * max(offset.length() - usual * 0.8, 0) }
+  Porthole { offset: offset.normalize_or_zero() * max(offset.length() - usual * dot_reach, 0) }
 }
 
 // For each station, a running total of the traffic that comes to it from each of the others.
@@ -80,6 +96,8 @@ fn draw_stamp(shapes: [Affine], arrivals: Arrivals, id: StationId, seed: u32) ->
 
   // The route so far takes (u, v) to (x + a u + b v, y + c u + d v). Affines are ten times as slow.
   var x = 0.0, y = 0.0, a = 1.0, b = 0.0, c = 0.0, d = 1.0
+
+  // This stops once the route shrinks everything to 1e-7, which an F32 would round away.
   while a * a + b * b + c * c + d * d > 1e-14 {
     (center, across, down) = (shapes[station].center, shapes[station].across, shapes[station].down)
     x += a * F64(center.x) + b * F64(center.y)
@@ -96,12 +114,12 @@ fn draw_stamp(shapes: [Affine], arrivals: Arrivals, id: StationId, seed: u32) ->
   vec2(F32(x), F32(y))
 }
 
-// The center and radius of a circle round all but the strays. One that isn't far is taken in too,
-// so that a shape keeps its corners.
+// The center and radius of a circle round all but the strays.
 fn circle_round(stamps: [Vec2]) -> (Vec2, F32) {
   half = stamps.size / 2
   middle = vec2(ranked(stamps.map(at => at.x), half), ranked(stamps.map(at => at.y), half))
-  limit = ranked(stamps.map(at => (at - middle).length()), stamps.size - 1 - strays) * 1.2
+  limit =
+    ranked(stamps.map(at => (at - middle).length()), stamps.size - 1 - strays) * stray_allowance
 
   // Pulling a stray in, where leaving it out would do, keeps the circle from jumping.
   pulled = stamps.map(at => {

@@ -2,15 +2,13 @@
 import gpu
 import graphics { RenderPass }
 import shading { Rgb, Rgba, Vec2, sin, smoothstep, sqrt, vec2, white }
+import ../affine { golden_angle }
 import ../ink
 import ../pace { Pace }
 import ../rules/links { Links, most_stations }
 import ../rules/moves { Token, possible_strollers }
 import ../swarm { Swarm, share_covered }
 import ./chart { Arc, Chart }
-
-// Turning by this much each time spreads any number of threads evenly.
-const golden_angle = 2.4
 
 // `spread` is how far tokens stray from the arc. It's 0 for a link that isn't drawn.
 data Stream { arc: Arc, spread: F32 }
@@ -53,6 +51,8 @@ pub fn draw_on_links(
   pixel_size: F32,
 ) {
   streams = streams_of(chart, drawn)
+
+  // A token lights just one pixel, so it has to be brighter where the pixels are smaller.
   brightness = 0.006 / (pixel_size * pixel_size)
   pass.draw_points(swarm.tokens, :add, token => {
     (stream, tint) = (stream_of(streams, token), swarm.load_of(token).last_mark.tint)
