@@ -2,8 +2,8 @@
 import shading { vec2 }
 import test_tabs { BrowserTab, css, open_tab, wait }
 import ./browsing {
-  brightness, cut_in_triangle, expect_fern_is_painted, look_after, open_with_gpu, paint_at,
-  parts_painted, traffic_at,
+  brightness, choose_a_to_b, counts, cut_in_triangle, expect_fern_is_painted, look_after,
+  next_counts, open_with_gpu, paint_at, parts_painted, traffic_at, visit_with_gpu,
 }
 import ./patterns
 import ./rules/links { Link }
@@ -60,6 +60,25 @@ test "three stations paint a triangle of triangles, each corner in its station's
   for (x, y) in [(0.0, 0.3), (0.0, -0.28), (0.5, 0.58)] {
     expect brightness(paint_at(tab, x, y)) < 45
   }
+}
+
+test "the first pattern in README.md comes out as it says" {
+  set_time_limit(20m)
+  address = "/?network=0.-4330.5000.0.0.5000.85.1.1.1.0.0.0.0.0"
+    + "_5000.4330.5000.0.0.5000.355.1.1.1.0.0.0.0.0"
+    + "_-5000.4330.5000.0.0.5000.225.1.1.1.0.0.0.0.0_____"
+  tab = visit_with_gpu(address)
+  expect next_counts(tab).all(count => (count - 33_333).abs() < 1_000)
+  choose_a_to_b(tab, patterns.triangle())
+  expect tab.is_visible("Of the tokens that leave A, 1 in 3 go to B.")
+  tab.click("Cut")
+  look_after(tab, 2s)
+  expect parts_painted(tab) == [false, false]
+  for k, settled in [40_000, 20_000, 40_000] { expect (counts(tab)[k] - settled).abs() < 1_000 }
+  expect tab.address() == address.replace(".85.1.1.1.", ".85.1.0.1.")
+  tab.click("Undo")
+  look_after(tab, 2s)
+  expect parts_painted(tab) == [true, true]
 }
 
 test "a browser without WebGPU is told so" {
